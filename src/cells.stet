@@ -1,0 +1,95 @@
+// Measures text in a display's cells, and wraps it into rows.
+import extra/ucd/breaks
+
+pub type Columns = Int where 10 <= it <= 200
+
+// The characters of one row. Rows stay in this form until they're sent.
+pub type Row = List<Char>
+
+// A character that isn't known to be narrow counts as wide. That includes symbols such as → and ※,
+// which are narrow in a terminal but wide in a Japanese font, so `unicode.char_width` won't do.
+pub table char_width(c: Char) -> Int {
+  '§' or '¨' or '°' or '±' or '´' or '¶' or '×' or '÷' => 2
+  ' '..='\u{24f}'         => 1  // Latin, with the ō of Tōkyō
+  '\u{ff61}'..='\u{ff9f}' => 1  // half-width katakana
+  else                    => 2
+}
+
+// Kana, kanji, and Japanese and full-width punctuation take two cells.
+claim every c: Char {
+  if c is '\u{3000}'..='\u{9fff}' | '\u{ff01}'..='\u{ff60}' { char_width(c) == 2 }
+}
+
+pub spec fn cells_in(chars: [Char]) -> Int { chars.sum(c => char_width(c)) }
+
+// What a passenger can read, which is everything but the spaces.
+pub spec fn ink(chars: [Char]) -> [Char] { chars.filter(c => c != ' ') }
+
+pub spec fn ink_of_rows(rows: [Row]) -> [Char] { rows.flat_map(row => ink(row)) }
+
+pub spec fn all_within(rows: [Row], columns: Int) -> Bool {
+  every row in rows { cells_in(row) <= columns }
+}
+
+pub fn width(chars: [Char]) -> Int {
+  claim result == cells_in(chars)
+
+  chars.sum(c => char_width(c))
+}
+
+// Breaks text into rows, between words where it can. Only the spaces at a break are dropped.
+pub fn wrap(chars: [Char], columns: Columns) -> List<Row> {
+  claim all_within(result, columns)
+  claim ink_of_rows(result) == ink(chars)
+
+  good_breaks = break_opportunities(chars)
+  var rows = List<Row>(), start = 0
+  while start < chars.size {
+    invariant 0 <= start <= chars.size
+    invariant all_within(rows, columns)
+    invariant ink_of_rows(rows) == ink(chars[..start])
+
+    if chars[start] == ' ' {
+      start += 1
+      continue
+    }
+
+    end = row_end(chars, start, columns, good_breaks)
+    rows.push(copy chars[start..end])
+    start = end
+  }
+
+  rows
+}
+
+// Returns where the row that begins at `start` ends. That's the last good break that fits, or the
+// last character that does if a word is wider than the row.
+fn row_end(chars: [Char], start: Size, columns: Columns, good_breaks: Set<Int>) -> Size {
+  require start < chars.size
+  claim start < result <= chars.size and cells_in(chars[start..result]) <= columns
+
+  var end = start + 1, used = char_width(chars[start]), best: Size? = none
+  loop {
+    invariant start < end <= chars.size and used == cells_in(chars[start..end]) <= columns
+    invariant if best is some(at) { start < at <= end and cells_in(chars[start..at]) <= columns }
+
+    if good_breaks.has(end) { best = end }
+    if end == chars.size or used + char_width(chars[end]) > columns { return best else end }
+    used += char_width(chars[end])
+    end += 1
+  }
+}
+
+// The positions at which Unicode lets a row end, including the end of the last word. It keeps
+// English words whole, and keeps Japanese punctuation such as 。 off the start of a row.
+fn break_opportunities(chars: [Char]) -> Set<Int> {
+  text = Text.from_chars(chars)
+  var positions = Set<Int>(), at = 0
+  for segment in breaks.line_segments(text) {
+    at += segment.text.char_count()
+    positions.add(at)
+    at += segment.trailing_space.char_count()
+  }
+
+  positions
+}

@@ -1,0 +1,34 @@
+fn width_of(text: Str) -> Int { width(text.char_list()) }
+
+test width_of {
+  ""               => 0
+  "Tokyo"          => 5
+  "Tōkyō"          => 5
+  "東京"           => 4
+  "ﾄｳｷｮｳ"          => 5
+  "のぞみ１号"     => 10
+  "𠮷田"           => 4
+  "→※○×"           => 8
+  "10:05 成田空港" => 14
+}
+
+fn wrapped(text: Str, columns: Columns) -> Text {
+  wrap(text.char_list(), columns).map(row => Text.from_chars(row)).join("|")
+}
+
+test wrapped {
+  "", 10                         => ""
+  "Shin-Osaka", 10               => "Shin-Osaka"
+  "Kagoshima-Chuo", 10           => "Kagoshima-|Chuo"
+  "Please leave the station", 12 => "Please leave|the station"
+  "  two   gaps   here ", 10     => "two   gaps|here"
+  "Higashimatsuyama", 10         => "Higashimat|suyama"
+  "地震のため運転を見合わせ", 11 => "地震のため|運転を見合|わせ"
+  "運転を中止。避難を", 10       => "運転を中|止。避難を"
+}
+
+test "rows fit, and only spaces are lost" (text: Text, columns: Columns) {
+  rows = wrap(text.char_list(), columns)
+  expect rows.all(row => not row.is_empty() and width(row) <= columns)
+  expect rows.map(row => Text.from_chars(row)).join("").replace(" ", "") == text.replace(" ", "")
+}
