@@ -1,0 +1,61 @@
+// A train's departure from one station, and when and where passengers are told about it.
+import json { Json }
+import time
+import ./station { Platform }
+import ./wording { Bilingual }
+
+// A row has a time and no date, so a train isn't shown any earlier than this.
+pub const lookahead = 3h
+
+// Japan has one time zone, and no summer time.
+const japan_offset = 9h
+
+pub type DelayMinutes = Int where 0 <= it <= 1_440
+
+// All that a dispatcher may set.
+pub data Details is Json {
+  time: Moment,  // as in the timetable
+  platform: Platform,
+  destination: Bilingual,
+  service: Bilingual? = none,  // the train's kind or name, such as Rapid
+  delay_minutes: DelayMinutes = 0,
+  cancelled: Bool = false,
+}
+
+// `former_platforms` has every platform that the train was moved from, since people may still be
+// waiting at any of them.
+pub data Departure { details: Details, former_platforms: List<Platform> = [] }
+
+pub fn Departure.amend(edit self, details: Details) {
+  claim @details == details
+  claim every platform: Platform {
+    if (old self).concerns(platform) { @concerns(platform) }
+  }
+
+  claim if details.platform != old @details.platform or (old self).has_moved() { @has_moved() }
+
+  if details.platform != @details.platform { @former_platforms.push_unique(@details.platform) }
+  @details = details
+}
+
+// This stays true of a train that's moved back, since it was announced elsewhere in between.
+pub fn Departure.has_moved(self) -> Bool { not @former_platforms.is_empty() }
+
+pub fn Departure.concerns(self, platform: Str) -> Bool {
+  @details.platform == platform or @former_platforms.any(former => former == platform)
+}
+
+pub fn Departure.expected(self) -> Moment { @details.time + 1m * @details.delay_minutes }
+
+// The 10:05 is shown until 10:06.
+pub fn Departure.gone_at(self) -> Moment { @expected() + 1m }
+
+pub fn Departure.is_upcoming(self, now: Moment) -> Bool {
+  @details.time - lookahead <= now < @gone_at()
+}
+
+// The timetabled time in Japan, as in 09:05.
+pub fn Departure.clock_time(self) -> Text {
+  local = time.time_of_day(@details.time + japan_offset)
+  "{local.hour.zero_pad(2)}:{local.minute.zero_pad(2)}"
+}

@@ -1,0 +1,42 @@
+// Sample values for the tests.
+import time
+import ./departure { Departure, Details }
+import ./station { Platform }
+import ./wording { Bilingual, Wording }
+
+pub fn bilingual(ja_long: Text, ja_short: Text, en_long: Text, en_short: Text) -> Bilingual {
+  Bilingual {
+    ja: Wording { long: ja_long, short: ja_short },
+    en: Wording { long: en_long, short: en_short },
+  }
+}
+
+pub fn tokyo() -> Bilingual { bilingual("東京", "東京", "Tokyo", "Tokyo") }
+
+pub fn narita() -> Bilingual {
+  bilingual("成田空港第1ターミナル", "成田空港", "Narita Airport Terminal 1", "Narita Airport")
+}
+
+// A time in Japan, such as 18:05, on the day that a scene starts. It starts just after 18:00.
+pub fn at(clock: Str) -> Moment {
+  time.parse("2027-03-01T{clock}:00+09:00") else panic("that isn't a time")
+}
+
+pub fn train(clock: Str, platform: Platform, destination: Bilingual = tokyo()) -> Departure {
+  Departure { details: Details { time: at(clock), platform, destination } }
+}
+
+pub fn moved(take departure: Departure, platform: Platform) -> Departure {
+  departure.amend(Details { ..departure.details, platform })
+  departure
+}
+
+pub fn delayed(take departure: Departure, minutes: Int) -> Departure {
+  departure.details.delay_minutes = minutes
+  departure
+}
+
+pub fn cancelled(take departure: Departure) -> Departure {
+  departure.details.cancelled = true
+  departure
+}

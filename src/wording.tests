@@ -1,0 +1,16 @@
+fn is_phrase(text: Text) -> Bool { Phrase.of(text) is not none }
+
+test is_phrase {
+  "Tōkyō"                => true
+  "東京　上野"           => true
+  "ﾊﾞｽ"                  => true
+  ""                     => false
+  " \u{3000}"            => false
+  "two\nlines"           => false
+  "a\ttab"               => false
+  "\u{1b}[2J"            => false
+  "right\u{202e}to left" => false
+  "か\u{3099}"           => false
+}
+
+expect is_phrase("駅".repeat(300)) and not is_phrase("駅".repeat(301))
