@@ -10,11 +10,15 @@ pub const lookahead = 3h
 // Japan has one time zone, and no summer time.
 const japan_offset = 9h
 
+// A time outside these years couldn't be sent back as RFC 3339.
+pub type Time = Moment
+  where time.min_millis <= it.ms() <= time.max_millis, "must be in the years 0 to 9999"
+
 pub type DelayMinutes = Int where 0 <= it <= 1_440
 
 // All that a dispatcher may set.
 pub data Details is Json {
-  time: Moment,  // as in the timetable
+  time: Time,  // as in the timetable
   platform: Platform,
   destination: Bilingual,
   service: Bilingual? = none,  // the train's kind or name, such as Rapid
@@ -53,6 +57,9 @@ pub fn Departure.gone_at(self) -> Moment { @expected() + 1m }
 pub fn Departure.is_upcoming(self, now: Moment) -> Bool {
   @details.time - lookahead <= now < @gone_at()
 }
+
+// A train is kept for as long as it could still be reported late.
+pub fn Departure.forgotten_at(self) -> Moment { @gone_at() + 24h }
 
 // The timetabled time in Japan, as in 09:05.
 pub fn Departure.clock_time(self) -> Text {

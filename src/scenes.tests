@@ -1,5 +1,7 @@
 // Helpers for the tests that run the real server on a simulated network, disk and clock.
+import json
 import server/scenarios { TestClient, as_user }
+import ./departure { Departure }
 import ./main
 
 const tokens: List<Text> = [
@@ -17,3 +19,18 @@ pub fn holder_of(name: Str, token: Str) -> TestClient {
 pub fn admin() -> TestClient { holder_of("aki", "aki-0123456789abcdef") }
 pub fn dispatcher() -> TestClient { holder_of("dai", "dai-0123456789abcdef") }
 pub fn staff() -> TestClient { holder_of("sho", "sho-0123456789abcdef") }
+
+// Starts a server that has the station ueno, with platforms 1 to 3.
+pub fn with_ueno(scene: fn()) {
+  with_server(() => {
+    expect admin().put("/stations/ueno", `{"platforms":["1","2","3"]}`).status() == 201
+    scene()
+  })
+}
+
+// Enters a departure at ueno, and returns its path.
+pub fn enter(departure: Departure) -> Text {
+  reply = dispatcher().post("/stations/ueno/departures", json.encode(departure.details))
+  expect reply.status() == 201
+  "/stations/ueno/departures/{reply.text_at("id")}"
+}

@@ -11,6 +11,7 @@ test "an admin adds a station, and it survives a crash" {
     replaced = admin().put("/stations/ueno", `{"platforms":["1","2","12A"]}`)
     expect replaced.status() == 200
     expect replaced.body == `{"id":"ueno","platforms":["1","2","12A"]}`
+    expect staff().get("/stations").json_at("items.0") == replaced.body
   })
 }
 

@@ -1,0 +1,89 @@
+// Dispatchers enter departures and amend them. A platform change is an amendment of the platform.
+import error
+import format
+import json { Json }
+import server/http { Request, Response }
+import server/jobs
+import server/verbs { Verbs }
+import /src/access { Dispatcher, Staff }
+import /src/departure { Departure, Details }
+import /src/state { database, State }
+import /src/station { Platform }
+import ./paging { Listing, Wanted }
+
+pub fn add_routes(edit router: http.Router<Text>) {
+  router.read("GET /stations/:station/departures", list)
+  router.write("POST /stations/:station/departures", create)
+  router.write("PATCH /stations/:station/departures/:id", amend)
+  router.write("DELETE /stations/:station/departures/:id", delete)
+  router.background(() => {
+    jobs.when_due(
+      database,
+      state => state.departures.times(it => it.forgotten),
+      (state, _, key) => state.departures.remove(key),
+    )
+  })
+}
+
+data DepartureView is Json {
+  id: Text,
+  details: format.Flat<Details>,
+  former_platforms: List<Platform>,
+}
+
+fn view(id: Str, departure: Departure) -> DepartureView {
+  DepartureView {
+    id,
+    details: format.Flat { value: departure.details },
+    former_platforms: departure.former_platforms,
+  }
+}
+
+fn list(_: Staff, request: Request, station: Str, wanted: Wanted) -> Listing<DepartureView> {
+  database.read(request, state => {
+    _ = error.found(state.stations.get(station))
+    rows = state.departures.all_by(it => it.by_time).under(station)
+    Listing.of(rows.page(wanted.from, wanted.limit, ((_, id), departure) => view(id, departure)))
+  })
+}
+
+fn create(by: Dispatcher, request: Request, station: Str, details: Details) -> Response {
+  database.write(request, by.caller, (state, tx) => {
+    _ = error.found(state.stations.get(station))
+    check_details(state, station, details)
+    (id, departure) = (tx.new_id(), Departure { details })
+    state.departures.insert((station, id), departure)
+    http.json_of(201, view(id, departure))
+  })
+}
+
+// The patch is applied inside the change, so that one dispatcher's delay can't undo another's
+// platform change.
+fn amend(
+  by: Dispatcher,
+  request: Request,
+  station: Str,
+  id: Str,
+  patch: http.Patch<Details>,
+) -> Response {
+  database.write(request, by.caller, (state, _) => {
+    var departure = error.found(state.departures.get((station, id)))
+    details = patch.applied_to(departure.details)
+    check_details(state, station, details)
+    departure.amend(details)
+    state.departures.put((station, id), departure)
+    http.json_of(200, view(id, departure))
+  })
+}
+
+fn delete(by: Dispatcher, request: Request, station: Str, id: Str) -> Response {
+  database.write(request, by.caller, (state, _) => {
+    _ = error.found(state.departures.get((station, id)))
+    state.departures.remove((station, id))
+    http.empty(204)
+  })
+}
+
+fn check_details(state: State, station: Str, details: Details) {
+  state.check_platforms(station, [details.platform])
+}

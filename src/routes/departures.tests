@@ -1,0 +1,91 @@
+import tasks
+import server/scenarios { hour, wait }
+import /src/samples { train }
+import /src/scenes { admin, dispatcher, enter, staff, with_ueno }
+
+with scenarios
+
+const departures = "/stations/ueno/departures"
+
+test "departures are listed by time, amended and deleted" {
+  with_ueno(() => {
+    _ = enter(train("18:30", "2"))
+    path = enter(train("18:05", "1"))
+    amended = dispatcher().patch(path, `{"platform":"3","delay_minutes":4}`)
+    expect amended.json_at("former_platforms") == `["1"]`
+    expect amended.text_at("platform") == "3" and amended.text_at("destination.ja.long") == "東京"
+    expect staff().get(departures).json_at("items.0") == amended.body
+
+    expect dispatcher().delete(path).status() == 204
+    expect dispatcher().delete(path).status() == 404
+    expect staff().get(departures).int_at("items.size") == 1
+  })
+}
+
+test "a bad amendment changes nothing" {
+  with_ueno(() => {
+    path = enter(train("18:05", "1"))
+    before = staff().get(departures).body
+    for patch in [
+      `{"platform":"9"}`,
+      `{"former_platforms":[]}`,
+      `{"delay_minutes":-1}`,
+      `{"delay_minutes":1441}`,
+      `{"time":"18:05"}`,
+      `{"destination":{"en":{"short":""}}}`,
+    ] {
+      expect dispatcher().patch(path, patch).status() == 400
+    }
+
+    expect staff().patch(path, `{"cancelled":true}`).status() == 403
+    expect staff().get(departures).body == before
+  })
+}
+
+test "a departure with an extreme time can still be listed and amended" {
+  with_ueno(() => {
+    path = enter(train("18:05", "1"))
+    time = each("9999-12-31T23:59:59Z", "9999-12-31T23:59:59-09:00", "0000-01-01T00:00:00+09:00")
+    reply = dispatcher().patch(path, json.object().put("time", time).finish())
+    expect reply.status() == if time.ends_with("Z") { 200 } else { 400 }
+    expect dispatcher().patch(path, `{"delay_minutes":1440}`).status() == 200
+    expect staff().get(departures).int_at("items.size") == 1
+  })
+}
+
+test "amendments made at the same time are all kept" {
+  with_ueno(() => {
+    path = enter(train("18:05", "1"))
+    patches = [`{"platform":"2"}`, `{"delay_minutes":7}`, `{"platform":"3"}`]
+    _ = simulate(only: [], () => tasks.map_index(3, i => dispatcher().patch(path, patches[i])))
+    saved = staff().get(departures)
+    expect saved.int_at("items.0.delay_minutes") == 7
+    expect (saved.text_at("items.0.platform"), saved.json_at("items.0.former_platforms")) is (
+      "3",
+      `["1","2"]`,
+    ) | ("2", `["1","3"]`)
+  })
+}
+
+test "whatever fails, an acknowledged departure is kept and a retry doesn't enter it twice" {
+  with_ueno(() => {
+    client = dispatcher().with_header("idempotency-key", "k")
+    body = json.encode(train("23:05", "1").details)
+    reply = simulate(() => client.post(departures, body))
+    if reply.end is :status(201) { expect staff().get(departures).contains(reply.text_at("id")) }
+
+    expect client.post(departures, body).status() == 201
+    expect staff().get(departures).int_at("items.size") == 1
+  })
+}
+
+test "a platform can't be removed until its trains are forgotten, a day after they leave" {
+  with_ueno(() => {
+    _ = enter(train("18:05", "3"))
+    wait(24 * hour)
+    expect admin().put("/stations/ueno", `{"platforms":["1","2"]}`).status() == 409
+    wait(hour)
+    expect staff().get(departures).int_at("items.size") == 0
+    expect admin().put("/stations/ueno", `{"platforms":["1","2"]}`).status() == 200
+  })
+}

@@ -1,0 +1,45 @@
+// These tests break each rule in `State.rules` on purpose. The routes never do, so nothing else
+// would notice if a rule were weakened or removed.
+import ./access { admin_role, dispatcher_role, staff_role }
+import ./samples { at, moved, train }
+
+const key: Key = ("ueno", "a")
+
+fn sample_state() -> State {
+  var state = State {}
+  state.stations.put("ueno", Station { platforms: ["1", "2", "3"] })
+  state.departures.put(key, moved(train("18:05", "1"), "2"))
+  state
+}
+
+fn is_allowed(role: Int, make_edit: fn(edit State), now: Moment = at("18:00")) -> Bool {
+  before = sample_state()
+  var after = copy before, tx = saved_state.fake_tx("someone", now, role)
+  make_edit(edit after)
+  saved_state.run_rules(before, after, edit tx)
+  tx.broken_rule is none
+}
+
+test "only admins change stations" {
+  expect is_allowed(admin_role, state => state.stations.put("oji", Station { platforms: [] }))
+  expect not is_allowed(dispatcher_role, state => state.stations.remove("ueno"))
+}
+
+test "only dispatchers change departures, until they're forgotten" {
+  expect is_allowed(dispatcher_role, state => state.departures.remove(key))
+  expect not is_allowed(staff_role, state => state.departures.remove(key))
+  expect is_allowed(0, state => state.departures.remove(key), at("18:06") + 24h)
+}
+
+test "a train remembers every platform that it has had" {
+  forgetful = each(train("18:05", "2"), moved(train("18:05", "1"), "3"))
+  expect not is_allowed(dispatcher_role, state => state.departures.put(key, forgetful))
+}
+
+test "a station has at most 10,000 departures" {
+  count = each(9_999, 10_000)
+  departure = train("18:05", "1")
+  expect (count == 9_999) == is_allowed(dispatcher_role, state => {
+    for i in 0..count { state.departures.put(("ueno", "{i}"), departure) }
+  })
+}
