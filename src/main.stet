@@ -8,12 +8,14 @@ import server/http
 import server/saved_state
 import ./access
 import ./routes/departures
+import ./routes/notices
 import ./routes/stations
 import ./state { database }
 
 fn add_routes(edit router: http.Router<Text>) {
   stations.add_routes(edit router)
   departures.add_routes(edit router)
+  notices.add_routes(edit router)
   router.health("/healthz", () => true)
 }
 
@@ -22,7 +24,7 @@ fn main() {
   host = settings.host("HOST") else "127.0.0.1"
   port = settings.port("PORT") else 8080
   personnel = access.Personnel.from_env()
-  http_config = http.Config { max_body: 65_536, logged_params: ["station", "id"] }
+  http_config = http.Config { max_body: 262_144, logged_params: ["station", "id"] }
 
   // Check the settings first, since opening the data may upgrade it, and that can't be undone.
   http_config.validate(host)

@@ -1,7 +1,8 @@
 // Sample values for the tests.
 import time
 import ./departure { Departure, Details }
-import ./station { Platform }
+import ./notice { Notice, Place }
+import ./station { Platform, Platforms }
 import ./wording { Bilingual, Wording }
 
 pub fn bilingual(ja_long: Text, ja_short: Text, en_long: Text, en_short: Text) -> Bilingual {
@@ -39,4 +40,33 @@ pub fn delayed(take departure: Departure, minutes: Int) -> Departure {
 pub fn cancelled(take departure: Departure) -> Departure {
   departure.details.cancelled = true
   departure
+}
+
+pub fn earthquake() -> Bilingual {
+  bilingual(
+    "地震が発生しました。係員の指示に従って避難してください。",
+    "地震 避難してください",
+    "There has been an earthquake. Please leave the station as staff direct.",
+    "Earthquake. Leave the station.",
+  )
+}
+
+pub fn lift_closed() -> Bilingual {
+  bilingual(
+    "エレベーターは点検中です",
+    "昇降機点検中",
+    "The lift is being inspected",
+    "Lift closed",
+  )
+}
+
+// A notice for ueno.
+pub fn notice_of(
+  text: Bilingual,
+  urgent: Bool,
+  platforms: Platforms = [],
+  ends_at: Moment? = none,
+) -> Notice {
+  places: notice.Places = [Place { station: "ueno", platforms }]
+  Notice { details: notice.Details { urgent, places, text, ends_at } }
 }

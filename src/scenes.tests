@@ -3,6 +3,7 @@ import json
 import server/scenarios { TestClient, as_user }
 import ./departure { Departure }
 import ./main
+import ./notice { Notice }
 
 const tokens: List<Text> = [
   "ADMIN_TOKENS=aki:aki-0123456789abcdef",
@@ -33,4 +34,11 @@ pub fn enter(departure: Departure) -> Text {
   reply = dispatcher().post("/stations/ueno/departures", json.encode(departure.details))
   expect reply.status() == 201
   "/stations/ueno/departures/{reply.text_at("id")}"
+}
+
+// Posts a notice, and returns its path.
+pub fn announce(notice: Notice) -> Text {
+  reply = dispatcher().post("/notices", json.encode(notice.details))
+  expect reply.status() == 201
+  "/notices/{reply.text_at("id")}"
 }

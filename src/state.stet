@@ -4,6 +4,7 @@ import server/saved_state { Tx }
 import server/store
 import ./access
 import ./departure { Departure }
+import ./notice { Notice }
 import ./station { Platform, Station }
 
 // A station's id, and then the row's own.
@@ -18,9 +19,23 @@ pub DepartureIndexes is store.Indexes<Key, Departure> {
   }
 }
 
+pub data NoticeIndexes { station: store.Index<Text>, urgent_at: store.Index<Text>, ends: store.Due }
+
+pub NoticeIndexes is store.Indexes<Text, Notice> {
+  fn add_keys(edit self, _id: Text, notice: Notice) {
+    for place in notice.details.places {
+      @station.add(place.station)
+      if notice.details.urgent { @urgent_at.add(place.station) }
+    }
+
+    @ends.add(notice.details.ends_at)
+  }
+}
+
 pub type State {
   pub stations: store.Table<Text, Station> = store.Table(),
   pub departures: store.Table<Key, Departure, store.InMemory, DepartureIndexes> = store.Table(),
+  pub notices: store.Table<Text, Notice, store.InMemory, NoticeIndexes> = store.Table(),
 }
 
 pub State is store.Tables
@@ -43,12 +58,17 @@ pub fn State.has_platforms_in_use(self, station: Str) -> Bool {
     if not @has_platforms(station, [row.value().details.platform]) { return false }
   }
 
-  true
+  @notices.all_with_key(it => it.station, station).values().all(notice => {
+    notice.details.places.all(place => {
+      place.station != station or @has_platforms(station, place.platforms)
+    })
+  })
 }
 
 pub State is saved_state.Stored {
   fn rules(before: State, after: State, edit tx: Tx) {
-    State { stations, departures } = after  // A new table won't compile until it's listed here.
+    // A new table won't compile until it's listed here.
+    State { stations, departures, notices } = after
 
     is_admin = tx.role >= access.admin_role
     is_dispatcher = tx.role >= access.dispatcher_role
@@ -77,6 +97,27 @@ pub State is saved_state.Stored {
       "a station has at most 10,000 departures",
       within_quota,
       message: "This station has too many departures.",
+    )
+
+    notices_by_dispatcher = notices.all_changes(before.notices, (_, was, now) => {
+      is_dispatcher or (now is none and was is some(ended) and not ended.is_in_force(tx.now))
+    })
+
+    tx.guard_rule("only dispatchers change notices", notices_by_dispatcher)
+
+    // The two are counted apart, so that ordinary notices can't keep an urgent one out.
+    notices_within_quota = notices.all_changes(before.notices, (_, _, now) => {
+      notice = now else return true
+      notice.details.places.all(place => {
+        urgent = notices.count_by(it => it.urgent_at, place.station)
+        urgent <= 20 and notices.count_by(it => it.station, place.station) - urgent <= 20
+      })
+    })
+
+    tx.guard_rule(
+      "a station has at most 20 urgent notices and 20 others",
+      notices_within_quota,
+      message: "A station has too many notices of that kind.",
     )
   }
 }

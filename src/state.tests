@@ -1,7 +1,7 @@
 // These tests break each rule in `State.rules` on purpose. The routes never do, so nothing else
 // would notice if a rule were weakened or removed.
 import ./access { admin_role, dispatcher_role, staff_role }
-import ./samples { at, moved, train }
+import ./samples { at, earthquake, moved, notice_of, train }
 
 const key: Key = ("ueno", "a")
 
@@ -9,6 +9,7 @@ fn sample_state() -> State {
   var state = State {}
   state.stations.put("ueno", Station { platforms: ["1", "2", "3"] })
   state.departures.put(key, moved(train("18:05", "1"), "2"))
+  state.notices.put("n", notice_of(earthquake(), urgent: true, ends_at: at("19:00")))
   state
 }
 
@@ -42,4 +43,10 @@ test "a station has at most 10,000 departures" {
   expect (count == 9_999) == is_allowed(dispatcher_role, state => {
     for i in 0..count { state.departures.put(("ueno", "{i}"), departure) }
   })
+}
+
+test "only dispatchers change notices, until they end" {
+  expect is_allowed(dispatcher_role, state => state.notices.remove("n"))
+  expect not is_allowed(staff_role, state => state.notices.remove("n"))
+  expect is_allowed(0, state => state.notices.remove("n"), at("19:00"))
 }

@@ -1,0 +1,26 @@
+// A disruption notice, which may be for several stations.
+import json { Json }
+import ./departure { Time }
+import ./station { Platforms, Slug }
+import ./wording { Bilingual }
+
+// With no platforms, it's the whole station.
+pub data Place is Json { station: Slug, platforms: Platforms = [] }
+
+pub type Places = List<Place>
+  where 1 <= it.size <= 500 and Set.of(it.map(place => place.station)).size == it.size,
+    "must be 1 to 500 stations, each listed once"
+
+// All that a dispatcher may set.
+pub data Details is Json {
+  urgent: Bool,
+  places: Places,
+  text: Bilingual,
+  ends_at: Time? = none,  // With none, it stays until it's withdrawn.
+}
+
+pub data Notice { details: Details }
+
+pub fn Notice.is_in_force(self, now: Moment) -> Bool {
+  if @details.ends_at is some(end) { now < end } else { true }
+}

@@ -1,0 +1,55 @@
+import json
+import server/scenarios { hour, wait }
+import /src/samples { at, earthquake, lift_closed, notice_of }
+import /src/scenes { admin, announce, dispatcher, staff, with_ueno }
+
+with scenarios
+
+test "a notice is posted, amended and withdrawn" {
+  with_ueno(() => {
+    path = announce(notice_of(lift_closed(), urgent: false, platforms: ["3"]))
+    expect admin().put("/stations/ueno", `{"platforms":["1","2"]}`).status() == 409
+
+    amended = dispatcher().patch(path, `{"urgent":true,"text":{"en":{"short":"No lift"}}}`)
+    expect amended.json_at("urgent") == "true" and amended.text_at("text.en.short") == "No lift"
+    expect staff().get("/notices").json_at("items.0") == amended.body
+
+    expect staff().delete(path).status() == 403
+    expect dispatcher().delete(path).status() == 204
+    expect staff().get("/notices").int_at("items.size") == 0
+  })
+}
+
+test "a notice that nobody would see is refused" {
+  with_ueno(() => {
+    path = announce(notice_of(earthquake(), urgent: true))
+    for patch in [
+      `{"places":[]}`,
+      `{"places":[{"station":"nowhere"}]}`,
+      `{"places":[{"station":"ueno","platforms":["9"]}]}`,
+      `{"ends_at":"2027-03-01T17:00:00+09:00"}`,
+      `{"text":{"en":null}}`,
+    ] {
+      expect dispatcher().patch(path, patch).status() == 400
+    }
+  })
+}
+
+test "a notice is removed when it ends" {
+  with_ueno(() => {
+    _ = announce(notice_of(earthquake(), urgent: true, ends_at: at("18:30")))
+    _ = announce(notice_of(lift_closed(), urgent: false))
+    wait(hour)
+    expect staff().get("/notices").int_at("items.size") == 1
+  })
+}
+
+test "ordinary notices can't keep an urgent one out" {
+  with_ueno(() => {
+    for urgent in [false, true] {
+      notice = notice_of(earthquake(), urgent)
+      for _ in 0..20 { _ = announce(notice) }
+      expect dispatcher().post("/notices", json.encode(notice.details)).status() == 409
+    }
+  })
+}
