@@ -1,7 +1,11 @@
 // Measures text in a display's cells, and wraps it into rows.
 import extra/ucd/breaks
 
+// The narrowest display has room for a train's time, and for the shortest fallback.
 pub type Columns = Int where 10 <= it <= 200
+pub type RowCount = Int where 1 <= it <= 40
+
+pub data Grid { columns: Columns, rows: RowCount }
 
 // The characters of one row. Rows stay in this form until they're sent.
 pub type Row = List<Char>
@@ -27,6 +31,20 @@ pub spec fn ink(chars: [Char]) -> [Char] { chars.filter(c => c != ' ') }
 
 pub spec fn ink_of_rows(rows: [Row]) -> [Char] { rows.flat_map(row => ink(row)) }
 
+// Whether the rows have all of `words`, in order, with nothing else in between.
+pub spec fn shows(rows: [Row], words: [Char]) -> Bool {
+  whole = ink_of_rows(rows)
+  part = ink(words)
+  any at in 0..=whole.size - part.size { whole[at..at + part.size] == part }
+}
+
+pub proof fn shown_between(rows: [Row], before: [Char], words: [Char], after: [Char]) {
+  require ink_of_rows(rows) == ink(before) + ink(words) + ink(after)
+  claim shows(rows, words)
+
+  prove ink_of_rows(rows)[ink(before).size..ink(before).size + ink(words).size] == ink(words)
+}
+
 pub spec fn all_within(rows: [Row], columns: Int) -> Bool {
   every row in rows { cells_in(row) <= columns }
 }
@@ -35,6 +53,12 @@ pub fn width(chars: [Char]) -> Int {
   claim result == cells_in(chars)
 
   chars.sum(c => char_width(c))
+}
+
+pub fn Grid.holds(self, rows: [Row]) -> Bool {
+  claim result == (rows.size <= @rows and all_within(rows, @columns))
+
+  rows.size <= @rows and rows.all(row => width(row) <= @columns)
 }
 
 // Breaks text into rows, between words where it can. Only the spaces at a break are dropped.

@@ -32,3 +32,12 @@ pub fn Bilingual.of(self, language: Language) -> read Wording {
     :en => @en
   }
 }
+
+pub type Length = long | short
+
+pub fn Wording.of(self, length: Length) -> Str {
+  match length {
+    :long => @long
+    :short => @short
+  }
+}

@@ -1,0 +1,209 @@
+// Fits one train into a display's rows, in the fullest wording that there's room for.
+import ./cells { Grid, Row, all_within, ink, ink_of_rows, shown_between, shows, width, wrap }
+import ./departure { Departure }
+import ./wording { Language, Length }
+
+// The neat ways to lay a train out, best first.
+type Shape = one_row | remarks_below | destination_below
+
+// The lengths of the service's name and of the destination, best first. The name may be left out.
+const headings: List<(Length?, Length)> = [
+  (:long, :long),
+  (:short, :long),
+  (:short, :short),
+  (none, :short),
+]
+
+// One choice of wording.
+data Words { time: [Char], service: [Char], destination: [Char], remarks: [Char] }
+
+// Whether a page can hold the train's time and destination. Nothing is stored that fails this.
+pub fn can_show(grid: Grid, train: Departure, language: Language) -> Bool {
+  time = train.clock_time().char_list()
+  bare_heading(grid, time, destination_name(train, language, :short)).size <= grid.rows
+}
+
+// Returns a page's rows or fewer, unless the remarks need pages of their own after the first.
+// `names_platform` is for a display that serves several platforms.
+pub fn lay_out(
+  grid: Grid,
+  train: Departure,
+  language: Language,
+  names_platform: Bool,
+) -> List<Row> {
+  claim all_within(result, grid.columns)
+  claim if can_show(grid, train, language) {
+    shows(first_page(result, grid), train.clock_time().char_list()) and any length: Length {
+      shows(first_page(result, grid), destination_name(train, language, length))
+    }
+  }
+
+  claim any length: Length {
+    shows(result, remarks_on(train, language, length, names_platform))
+  }
+
+  time = train.clock_time().char_list()
+  for shape in Shape.all {
+    for (service_length, destination_length) in headings {
+      for remarks_length in Length.all {
+        rows = arrange(shape, grid, Words {
+          time,
+          service: service_name(train, language, service_length),
+          destination: destination_name(train, language, destination_length),
+          remarks: remarks_on(train, language, remarks_length, names_platform),
+        })
+
+        if grid.holds(rows) { return rows }
+      }
+    }
+  }
+
+  wrapped(
+    grid,
+    time,
+    destination_name(train, language, :short),
+    remarks_on(train, language, :short, names_platform),
+  )
+}
+
+pub spec fn first_page(rows: [Row], grid: Grid) -> [Row] { rows[..min(grid.rows, rows.size)] }
+
+fn arrange(shape: Shape, grid: Grid, words: Words) -> List<Row> {
+  claim shows(result, words.time) and shows(result, words.destination)
+  claim shows(result, words.remarks)
+
+  Words { time, service, destination, remarks } = words
+  name = spaced(service, destination)
+  rows: List<Row> = match shape {
+    :one_row => [spread(grid, spaced(time, name), remarks)]
+    :remarks_below => [spaced(time, name), spread(grid, [], remarks)]
+    :destination_below => [spread(grid, time, remarks), name]
+  }
+
+  if shape is :destination_below {
+    proof shown_between(rows, [], time, remarks + service + destination)
+    proof shown_between(rows, time, remarks, service + destination)
+    proof shown_between(rows, time + remarks + service, destination, [])
+  } else {
+    proof shown_between(rows, [], time, service + destination + remarks)
+    proof shown_between(rows, time + service, destination, remarks)
+    proof shown_between(rows, time + service + destination, remarks, [])
+  }
+
+  rows
+}
+
+// The last resort. If the remarks don't fit under the heading, they start a new page, and repeat
+// the time so that nobody takes them for another train's.
+fn wrapped(grid: Grid, time: [Char], destination: [Char], remarks: [Char]) -> List<Row> {
+  claim all_within(result, grid.columns)
+  claim if bare_heading(grid, time, destination).size <= grid.rows {
+    shows(first_page(result, grid), time) and shows(first_page(result, grid), destination)
+  }
+
+  claim shows(result, remarks)
+
+  heading = bare_heading(grid, time, destination)
+  below = wrap(remarks, grid.columns)
+  fits_below = below.is_empty() or heading.size + below.size <= grid.rows
+  rest = if fits_below {
+    below
+  } else {
+    blanks = List.filled((-heading.size).floor_mod(grid.rows), Row())
+    prove ink_of_rows(blanks) == []
+    blanks + wrap(spaced(time, remarks), grid.columns)
+  }
+
+  rows = heading + rest
+  proof shown_between(rows, time + destination + if fits_below { [] } else { time }, remarks, [])
+  if heading.size <= grid.rows {
+    spec page = first_page(rows, grid)
+    spec more = page[heading.size..]
+    prove page == heading + more
+    spec after = ink_of_rows(more)
+    prove ink(after) == after
+    proof shown_between(page, [], time, destination + after)
+    proof shown_between(page, time, destination, after)
+  }
+
+  rows
+}
+
+fn bare_heading(grid: Grid, time: [Char], destination: [Char]) -> List<Row> {
+  wrap(spaced(time, destination), grid.columns)
+}
+
+fn spaced(left: [Char], right: [Char]) -> Row {
+  claim ink(result) == ink(left) + ink(right)
+
+  if left.is_empty() or right.is_empty() { left + right } else { left + [' '] + right }
+}
+
+// Moves `right` to the right edge. The row is too wide if there's no room for a space before it.
+fn spread(grid: Grid, left: [Char], right: [Char]) -> Row {
+  claim ink(result) == ink(left) + ink(right)
+
+  if right.is_empty() { return copy left }
+  gap = max(grid.columns - width(left) - width(right), if left.is_empty() { 0 } else { 1 })
+  left + List.filled(gap, ' ') + right
+}
+
+fn destination_name(train: Departure, language: Language, length: Length) -> Row {
+  train.details.destination.of(language).of(length).char_list()
+}
+
+fn service_name(train: Departure, language: Language, length: Length?) -> Row {
+  if train.details.service is some(service) and length is some(wanted) {
+    service.of(language).of(wanted).char_list()
+  } else {
+    []
+  }
+}
+
+// A platform change is worded to read correctly on the old platform and on the new one.
+fn remarks_on(train: Departure, language: Language, length: Length, names_platform: Bool) -> Row {
+  if train.details.cancelled { return cancellation(language).char_list() }
+
+  platform = if train.has_moved() {
+    platform_change(language, length, train.details.platform)
+  } else if names_platform {
+    platform_name(language, length, train.details.platform)
+  } else {
+    ""
+  }
+
+  minutes = train.details.delay_minutes
+  delay = if minutes > 0 { lateness(language, length, minutes) } else { "" }
+  spaced(platform.char_list(), delay.char_list())
+}
+
+table cancellation(language: Language) -> Str {
+  :ja => "運休"
+  :en => "Cancelled"
+}
+
+fn platform_change(language: Language, length: Length, platform: Str) -> Text {
+  match (language, length) {
+    (:ja, :long) => "{platform}番線に変更"
+    (:ja, :short) => "→{platform}番線"
+    (:en, :long) => "Changed to platform {platform}"
+    (:en, :short) => "Now Plat.{platform}"
+  }
+}
+
+fn platform_name(language: Language, length: Length, platform: Str) -> Text {
+  match (language, length) {
+    (:ja, _) => "{platform}番線"
+    (:en, :long) => "Platform {platform}"
+    (:en, :short) => "Plat.{platform}"
+  }
+}
+
+fn lateness(language: Language, length: Length, minutes: Int) -> Text {
+  match (language, length) {
+    (:ja, :long) => "{minutes}分遅れ"
+    (:ja, :short) => "+{minutes}分"
+    (:en, :long) => "{minutes} min late"
+    (:en, :short) => "+{minutes}min"
+  }
+}
