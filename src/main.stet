@@ -8,6 +8,7 @@ import server/http
 import server/saved_state
 import ./access
 import ./routes/departures
+import ./routes/displays
 import ./routes/notices
 import ./routes/stations
 import ./state { database }
@@ -16,6 +17,7 @@ fn add_routes(edit router: http.Router<Text>) {
   stations.add_routes(edit router)
   departures.add_routes(edit router)
   notices.add_routes(edit router)
+  displays.add_routes(edit router)
   router.health("/healthz", () => true)
 }
 

@@ -4,6 +4,7 @@ import server/saved_state { Tx }
 import server/store
 import ./access
 import ./departure { Departure }
+import ./display { Display }
 import ./notice { Notice }
 import ./station { Platform, Station }
 
@@ -36,6 +37,7 @@ pub type State {
   pub stations: store.Table<Text, Station> = store.Table(),
   pub departures: store.Table<Key, Departure, store.InMemory, DepartureIndexes> = store.Table(),
   pub notices: store.Table<Text, Notice, store.InMemory, NoticeIndexes> = store.Table(),
+  pub displays: store.Table<Key, Display> = store.Table(),
 }
 
 pub State is store.Tables
@@ -58,6 +60,10 @@ pub fn State.has_platforms_in_use(self, station: Str) -> Bool {
     if not @has_platforms(station, [row.value().details.platform]) { return false }
   }
 
+  for row in @displays.all().under(station) {
+    if not @has_platforms(station, row.value().setup.platforms) { return false }
+  }
+
   @notices.all_with_key(it => it.station, station).values().all(notice => {
     notice.details.places.all(place => {
       place.station != station or @has_platforms(station, place.platforms)
@@ -68,13 +74,25 @@ pub fn State.has_platforms_in_use(self, station: Str) -> Bool {
 pub State is saved_state.Stored {
   fn rules(before: State, after: State, edit tx: Tx) {
     // A new table won't compile until it's listed here.
-    State { stations, departures, notices } = after
+    State { stations, departures, notices, displays } = after
 
     is_admin = tx.role >= access.admin_role
     is_dispatcher = tx.role >= access.dispatcher_role
 
     by_admin = stations.all_changes(before.stations, (_, _, _) => is_admin)
-    tx.guard_rule("only admins change stations", by_admin)
+      and displays.all_changes(before.displays, (_, _, _) => is_admin)
+
+    tx.guard_rule("only admins change stations and displays", by_admin)
+
+    displays_within_quota = displays.all_changes(before.displays, ((station, _), _, _) => {
+      displays.count_under(station) <= 500
+    })
+
+    tx.guard_rule(
+      "a station has at most 500 displays",
+      displays_within_quota,
+      message: "This station has too many displays.",
+    )
 
     by_dispatcher = departures.all_changes(before.departures, (_, was, now) => {
       is_dispatcher or (now is none and was is some(gone) and gone.forgotten_at() <= tx.now)

@@ -1,6 +1,7 @@
 // These tests break each rule in `State.rules` on purpose. The routes never do, so nothing else
 // would notice if a rule were weakened or removed.
 import ./access { admin_role, dispatcher_role, staff_role }
+import ./display { Setup }
 import ./samples { at, earthquake, moved, notice_of, train }
 
 const key: Key = ("ueno", "a")
@@ -21,9 +22,22 @@ fn is_allowed(role: Int, make_edit: fn(edit State), now: Moment = at("18:00")) -
   tx.broken_rule is none
 }
 
-test "only admins change stations" {
+test "only admins change stations and displays" {
   expect is_allowed(admin_role, state => state.stations.put("oji", Station { platforms: [] }))
   expect not is_allowed(dispatcher_role, state => state.stations.remove("ueno"))
+  expect is_allowed(admin_role, state => add_displays(edit state, 1))
+  expect not is_allowed(dispatcher_role, state => add_displays(edit state, 1))
+}
+
+fn add_displays(edit state: State, count: Int) {
+  for i in 0..count {
+    state.displays.put(("ueno", "{i}"), Display { setup: Setup { columns: 20, rows: 2 } })
+  }
+}
+
+test "a station has at most 500 displays" {
+  expect is_allowed(admin_role, state => add_displays(edit state, 500))
+  expect not is_allowed(admin_role, state => add_displays(edit state, 501))
 }
 
 test "only dispatchers change departures, until they're forgotten" {

@@ -50,8 +50,8 @@ fn list(_: Staff, request: Request, station: Str, wanted: Wanted) -> Listing<Dep
 fn create(by: Dispatcher, request: Request, station: Str, details: Details) -> Response {
   database.write(request, by.caller, (state, tx) => {
     _ = error.found(state.stations.get(station))
-    check_details(state, station, details)
     (id, departure) = (tx.new_id(), Departure { details })
+    check_departure(state, station, departure)
     state.departures.insert((station, id), departure)
     http.json_of(201, view(id, departure))
   })
@@ -68,9 +68,8 @@ fn amend(
 ) -> Response {
   database.write(request, by.caller, (state, _) => {
     var departure = error.found(state.departures.get((station, id)))
-    details = patch.applied_to(departure.details)
-    check_details(state, station, details)
-    departure.amend(details)
+    departure.amend(patch.applied_to(departure.details))
+    check_departure(state, station, departure)
     state.departures.put((station, id), departure)
     http.json_of(200, view(id, departure))
   })
@@ -84,6 +83,7 @@ fn delete(by: Dispatcher, request: Request, station: Str, id: Str) -> Response {
   })
 }
 
-fn check_details(state: State, station: Str, details: Details) {
-  state.check_platforms(station, [details.platform])
+fn check_departure(state: State, station: Str, departure: Departure) {
+  state.check_platforms(station, [departure.details.platform])
+  for row in state.displays.all().under(station) { row.value().setup.check_room_for(departure) }
 }

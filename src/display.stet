@@ -1,0 +1,37 @@
+// A station display, and which trains and notices are meant for it.
+import error
+import json { Json }
+import ./cells { Columns, Grid, RowCount }
+import ./departure { Departure }
+import ./station { Platforms }
+import ./train_rows
+import ./wording { Language }
+
+pub type Languages = List<Language>
+  where it.size == 1 or (it.size == 2 and it[0] != it[1]), "must be one or two different languages"
+
+// All that an admin may set.
+pub data Setup is Json {
+  platforms: Platforms = [],  // With none, it serves the whole station, as on a concourse.
+  columns: Columns,
+  rows: RowCount,
+  languages: Languages = [:ja, :en],
+}
+
+pub data Display { setup: Setup }
+
+pub fn Setup.grid(self) -> Grid { Grid { columns: @columns, rows: @rows } }
+
+pub fn Setup.can_show(self, train: Departure) -> Bool {
+  @languages.all(language => train_rows.can_show(@grid(), train, language))
+}
+
+// Every display is checked against every train at its station, and not just those at its own
+// platforms, so that a platform change is never refused for lack of room.
+pub fn Setup.check_room_for(self, train: Departure) {
+  error.check(
+    @can_show(train),
+    "A page of {@columns} by {@rows} cells can't hold a train's time and short destination.",
+    code: "destination_too_long",
+  )
+}

@@ -1,0 +1,63 @@
+import tasks
+import server/scenarios { Reply }
+import /src/samples { narita, train }
+import /src/scenes { admin, dispatcher, enter, with_ueno }
+
+with scenarios
+
+const east = "/stations/ueno/displays/east"
+
+test "an admin registers, changes and removes a display" {
+  with_ueno(() => {
+    expect dispatcher().put(east, `{"columns":24,"rows":2}`).status() == 403
+    added = admin().put(east, `{"columns":24,"rows":2}`)
+    expect added.status() == 201 and added.json_at("languages") == `["ja","en"]`
+    expect admin().put(east, `{"columns":32,"rows":3,"platforms":["3"]}`).status() == 200
+    expect admin().put("/stations/ueno", `{"platforms":["1","2"]}`).status() == 409
+    expect admin().delete(east).status() == 204
+    expect admin().delete(east).status() == 404
+  })
+}
+
+test "an impossible display is refused" {
+  with_ueno(() => {
+    for body in [
+      `{"columns":9,"rows":2}`,
+      `{"columns":24,"rows":0}`,
+      `{"columns":24,"rows":2,"platforms":["9"]}`,
+      `{"columns":24,"rows":2,"languages":[]}`,
+      `{"columns":24,"rows":2,"languages":["ja","ja"]}`,
+      `{"columns":24,"rows":2,"languages":["fr"]}`,
+    ] {
+      expect admin().put(east, body).status() == 400
+    }
+  })
+}
+
+fn add_small_display() -> Reply {
+  admin().put(east, `{"columns":16,"rows":1,"platforms":["2"]}`)
+}
+
+fn add_long_destination() -> Reply {
+  dispatcher().post("/stations/ueno/departures", json.encode(train("18:05", "1", narita()).details))
+}
+
+test "of a small display and a destination that it would cut short, the second is refused" {
+  with_ueno(() => {
+    replies = simulate(only: [], () => {
+      tasks.map_index(2, i => if i == 0 { add_small_display() } else { add_long_destination() })
+    })
+
+    expect replies.count(reply => reply.status() == 201) == 1
+    expect replies.count(reply => reply.contains("destination_too_long")) == 1
+  })
+}
+
+test "a destination can't be amended to one that a display would cut short" {
+  with_ueno(() => {
+    expect add_small_display().status() == 201
+    path = enter(train("18:05", "1"))
+    refused = dispatcher().patch(path, `{"destination":{"en":{"short":"Narita Airport"}}}`)
+    expect refused.status() == 400 and refused.contains("16 by 1")
+  })
+}
