@@ -1,0 +1,69 @@
+// Picks the trains and the notices that matter at one display.
+import ./departure { Departure }
+import ./display { Setup }
+import ./notice { Notice }
+import ./station { Platform }
+
+// Whether the train is to leave from one of the display's platforms, or was once.
+pub spec fn is_or_was_here(setup: Setup, train: Departure) -> Bool {
+  setup.platforms.is_empty()
+    or setup.platforms.has(train.details.platform)
+    or any former in train.former_platforms { setup.platforms.has(former) }
+}
+
+pub fn may_matter(setup: Setup, train: Departure, now: Moment) -> Bool {
+  claim result == (train.is_upcoming(now) and is_or_was_here(setup, train))
+
+  train.is_upcoming(now)
+    and (serves(setup, train.details.platform)
+      or train.former_platforms.any(former => serves(setup, former)))
+}
+
+fn serves(setup: Setup, platform: Platform) -> Bool {
+  setup.platforms.is_empty() or setup.platforms.has(platform)
+}
+
+// Returns the next few trains, the cancelled ones among them, and every platform change, in the
+// order that they leave. Cancelled and moved trains don't use up the room for those that run here.
+pub fn pick_trains(setup: Setup, trains: [Departure], now: Moment) -> List<Departure> {
+  claim every train in trains {
+    if train.has_moved() and train.is_upcoming(now) and is_or_was_here(setup, train) {
+      result.has(train)
+    }
+  }
+
+  claim every train in result { trains.has(train) and now < train.gone_at() }
+
+  wanted = max(setup.rows, 2)
+  candidates =
+    trains.filter(train => may_matter(setup, train, now)).sorted_by(train => train.expected())
+
+  var picked = List<Departure>(), running = 0, cancelled = 0
+  for train in candidates {
+    var is_next = running < wanted and serves(setup, train.details.platform)
+    if is_next and train.details.cancelled {
+      is_next = cancelled < wanted
+      cancelled += 1
+    } else if is_next {
+      running += 1
+    }
+
+    if is_next or train.has_moved() { picked.push(train) }
+  }
+
+  picked
+}
+
+pub fn is_meant_for(notice: Notice, station: Str, setup: Setup) -> Bool {
+  claim result == any place in notice.details.places {
+    place.station == station
+      and (place.platforms.is_empty()
+        or setup.platforms.is_empty()
+        or any platform in place.platforms { setup.platforms.has(platform) })
+  }
+
+  notice.details.places.any(place => {
+    place.station == station
+      and (place.platforms.is_empty() or place.platforms.any(platform => serves(setup, platform)))
+  })
+}
