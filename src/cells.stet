@@ -49,6 +49,12 @@ pub spec fn all_within(rows: [Row], columns: Int) -> Bool {
   every row in rows { cells_in(row) <= columns }
 }
 
+pub spec fn fits(rows: [Row], grid: Grid) -> Bool {
+  rows.size <= grid.rows and all_within(rows, grid.columns)
+}
+
+pub spec fn first_page(rows: [Row], grid: Grid) -> [Row] { rows[..min(grid.rows, rows.size)] }
+
 pub fn width(chars: [Char]) -> Int {
   claim result == cells_in(chars)
 
@@ -56,7 +62,7 @@ pub fn width(chars: [Char]) -> Int {
 }
 
 pub fn Grid.holds(self, rows: [Row]) -> Bool {
-  claim result == (rows.size <= @rows and all_within(rows, @columns))
+  claim result == fits(rows, self)
 
   rows.size <= @rows and rows.all(row => width(row) <= @columns)
 }

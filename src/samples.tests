@@ -1,7 +1,9 @@
 // Sample values for the tests.
 import time
+import ./cells { Row }
 import ./departure { Departure, Details }
 import ./notice { Notice, Place }
+import ./page { Page }
 import ./station { Platform, Platforms }
 import ./wording { Bilingual, Wording }
 
@@ -70,3 +72,7 @@ pub fn notice_of(
   places: notice.Places = [Place { station: "ueno", platforms }]
   Notice { details: notice.Details { urgent, places, text, ends_at } }
 }
+
+pub fn drawn_rows(rows: [Row]) -> Text { rows.map(row => Text.from_chars(row)).join("|") }
+
+pub fn drawn(pages: [Page]) -> List<Text> { pages.map(page => drawn_rows(page.rows)) }

@@ -1,5 +1,7 @@
 // Fits one train into a display's rows, in the fullest wording that there's room for.
-import ./cells { Grid, Row, all_within, ink, ink_of_rows, shown_between, shows, width, wrap }
+import ./cells {
+  Grid, Row, all_within, first_page, ink, ink_of_rows, shown_between, shows, width, wrap,
+}
 import ./departure { Departure }
 import ./wording { Language, Length }
 
@@ -65,8 +67,6 @@ pub fn lay_out(
     remarks_on(train, language, :short, names_platform),
   )
 }
-
-pub spec fn first_page(rows: [Row], grid: Grid) -> [Row] { rows[..min(grid.rows, rows.size)] }
 
 fn arrange(shape: Shape, grid: Grid, words: Words) -> List<Row> {
   claim shows(result, words.time) and shows(result, words.destination)
