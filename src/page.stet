@@ -17,11 +17,19 @@ pub fn paginate(grid: Grid, topic: Topic, rows: [Row]) -> List<Page> {
   proved require all_within(rows, grid.columns)
   claim every page in result { page.topic == topic and fits(page.rows, grid) }
   claim ink_of_pages(result) == ink_of_rows(rows)
+  claim every row in rows {
+    any page in result { page.rows.has(row) }
+  }
+
   claim if rows.size > 0 { result.size > 0 and result[0].rows == first_page(rows, grid) }
 
   var pages = List<Page>(), start = 0
   while start < rows.size {
     invariant 0 <= start <= rows.size and ink_of_pages(pages) == ink_of_rows(rows[..start])
+    invariant every row in rows[..start] {
+      any page in pages { page.rows.has(row) }
+    }
+
     invariant if start == 0 {
       pages.size == 0
     } else {
