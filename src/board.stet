@@ -136,7 +136,10 @@ fn group_pages(grid: Grid, group: [Entry], language: Language) -> List<Page> {
   prove every entry in group { ends_at is some(end) and end <= entry.gone_at }
   prove rows.size == group.sum(entry => entry.rows(language).size)
   prove if group.size == 1 { rows == group[0].rows(language) } else { rows.size <= grid.rows }
-  prove every entry in group { every row in entry.rows(language) { rows.has(row) } }
+  prove every entry in group {
+    every row in entry.rows(language) { rows.has(row) }
+  }
+
   prove every entry in group {
     every row in first_page(entry.rows(language), grid) { first_page(rows, grid).has(row) }
   }

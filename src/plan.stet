@@ -1,0 +1,168 @@
+// Plans one display's cycle: urgent notices, then trains, then the other notices.
+import ./board { has_train, more_pages_keep_train, rows_of, train_pages }
+import ./cells { fits, ink }
+import ./departure { Departure }
+import ./display { Setup }
+import ./notice { Notice }
+import ./page { Page, Topic, ink_of_pages, message_pages }
+import ./relevance { is_meant_for, is_or_was_here, pick_trains }
+import ./wording { Bilingual, Language, Wording }
+
+const no_departures = Bilingual {
+  ja: Wording { long: "3時間以内に発車する列車はありません", short: "発車なし" },
+  en: Wording { long: "No departures in the next 3 hours", short: "No trains" },
+}
+
+// Whether these pages say the whole of one of the notice's wordings in that language.
+spec fn spell_out(pages: [Page], notice: Notice, language: Language) -> Bool {
+  written = if language is :ja { notice.details.text.ja } else { notice.details.text.en }
+  (every page in pages {
+    page.topic.language == language and page.topic.ends_at == notice.details.ends_at
+  })
+    and (ink_of_pages(pages) == ink(written.long.chars.remaining())
+      or ink_of_pages(pages) == ink(written.short.chars.remaining()))
+}
+
+spec fn has_notice(pages: [Page], notice: Notice, language: Language) -> Bool {
+  any end in 0..=pages.size {
+    any start in 0..=end { spell_out(pages[start..end], notice, language) }
+  }
+}
+
+proof fn notice_at_end(before: [Page], pages: [Page], notice: Notice, language: Language) {
+  require spell_out(pages, notice, language)
+  claim has_notice(before + pages, notice, language)
+
+  prove (before + pages)[before.size..before.size + pages.size] == pages
+}
+
+proof fn more_pages_keep_notices(pages: [Page], more: [Page]) {
+  claim every notice: Notice {
+    every language: Language {
+      if has_notice(pages, notice, language) { has_notice(pages + more, notice, language) }
+    }
+  }
+
+  prove every end in 0..=pages.size {
+    every start in 0..=end { (pages + more)[start..end] == pages[start..end] }
+  }
+}
+
+// `trains` are the station's. Notices of one kind are shown in the order that they're given.
+pub fn plan(
+  station: Str,
+  setup: Setup,
+  trains: [Departure],
+  notices: [Notice],
+  now: Moment,
+) -> List<Page> {
+  claim every page in result { fits(page.rows, setup.grid()) }
+
+  // Every urgent notice appears in both languages, whatever the display's own are.
+  claim every notice in notices {
+    if notice.details.urgent and notice.is_in_force(now) and is_meant_for(notice, station, setup) {
+      has_notice(result, notice, :ja) and has_notice(result, notice, :en)
+    }
+  }
+
+  // A platform change appears on the old platforms and on the new one.
+  claim every train in trains {
+    if train.has_moved() and train.is_upcoming(now) and is_or_was_here(setup, train) {
+      every language in setup.languages {
+        has_train(result, language, rows_of(setup, train, language), setup.grid(), train.gone_at())
+      }
+    }
+  }
+
+  current =
+    notices.filter(notice => notice.is_in_force(now) and is_meant_for(notice, station, setup))
+  urgent = urgent_pages(setup, current.filter(notice => notice.details.urgent))
+  picked = pick_trains(setup, trains, now)
+  board = if picked.is_empty() { empty_board(setup) } else { train_pages(setup, picked) }
+  others = current
+    .filter(notice => not notice.details.urgent)
+    .flat_map(notice => in_own_languages(setup, notice))
+  spec board_pages = board
+  proof more_pages_keep_notices(urgent, board)
+  proof more_pages_keep_notices(urgent + board, others)
+  pages = urgent + board + others
+  prove every train in picked {
+    every language in setup.languages {
+      has_train(pages, language, rows_of(setup, train, language), setup.grid(), train.gone_at())
+    }
+  } by {
+    more_pages_keep_train(
+      board_pages,
+      pages,
+      language,
+      rows_of(setup, train, language),
+      setup.grid(),
+      train.gone_at(),
+    )
+  }
+
+  pages
+}
+
+fn urgent_pages(setup: Setup, notices: [Notice]) -> List<Page> {
+  claim every page in result { fits(page.rows, setup.grid()) }
+  claim every notice in notices {
+    has_notice(result, notice, :ja) and has_notice(result, notice, :en)
+  }
+
+  first = setup.languages[0]
+  var pages = List<Page>()
+  for at, notice in notices {
+    invariant every done in notices[..at] {
+      has_notice(pages, done, :ja) and has_notice(pages, done, :en)
+    }
+
+    add_notice(edit pages, setup, notice, first)
+    add_notice(edit pages, setup, notice, first.other())
+  }
+
+  pages
+}
+
+fn add_notice(edit pages: List<Page>, setup: Setup, notice: Notice, language: Language) {
+  claim every page in pages { (old pages).has(page) or fits(page.rows, setup.grid()) }
+  claim has_notice(pages, notice, language)
+  claim every earlier: Notice {
+    every said: Language {
+      if has_notice(old pages, earlier, said) { has_notice(pages, earlier, said) }
+    }
+  }
+
+  added = notice_pages(setup, notice, language)
+  proof notice_at_end(pages, added, notice, language)
+  proof more_pages_keep_notices(pages, added)
+  pages.append(added)
+}
+
+fn in_own_languages(setup: Setup, notice: Notice) -> List<Page> {
+  claim every page in result { fits(page.rows, setup.grid()) }
+
+  setup.languages.flat_map(language => notice_pages(setup, notice, language))
+}
+
+fn notice_pages(setup: Setup, notice: Notice, language: Language) -> List<Page> {
+  claim every page in result { fits(page.rows, setup.grid()) }
+  claim spell_out(result, notice, language)
+
+  topic = Topic {
+    kind: if notice.details.urgent { :urgent } else { :notice },
+    language,
+    ends_at: notice.details.ends_at,
+  }
+
+  message_pages(setup.grid(), topic, notice.details.text.of(language))
+}
+
+fn empty_board(setup: Setup) -> List<Page> {
+  claim every page in result { fits(page.rows, setup.grid()) }
+
+  setup.languages.flat_map(language => {
+    topic = Topic { kind: :no_departures, language, ends_at: none }
+    message_pages(setup.grid(), topic, no_departures.of(language))
+  })
+}
