@@ -1,0 +1,138 @@
+// What a display is sent: its pages, when each expires, and what to do without contact.
+import codec
+import json { Json }
+import sha256
+import ./cells { Grid, Row, cells_in, fits }
+import ./page { Kind, Page, fallback }
+import ./wording { Language }
+
+pub const poll_interval = 15s
+
+// How long a page may be shown without word from the service. A warning lasts longer, since
+// whatever it warns of may be what cut the line.
+const ordinary_lease = 3m
+const urgent_lease = 30m
+
+// A hash of what some pages say. It stays the same when just their expiry is renewed.
+pub type Version = Text where it.size == 32, "must be a cycle's version"
+
+pub data TimedPage is Json {
+  kind: Kind,
+  language: Language,
+  seconds: Int,
+  rows: List<Text>,
+  expires_at: Moment,
+  fallback: List<Text>,
+}
+
+pub data LostContact is Json {
+  retry_seconds: Int = 5,
+  until_a_page_expires: Text = "keep_cycling",
+  once_a_page_expires: Text = "show_its_fallback",
+}
+
+// A display starts from the first page only when `urgent_version` changes, and otherwise keeps its
+// place. If each new version restarted it, a busy board would never finish its urgent notices.
+pub data Cycle is Json {
+  version: Version,
+  urgent_version: Version,
+  issued_at: Moment,
+  next_poll_at: Moment,
+  cycle_seconds: Int,
+  pages: List<TimedPage>,
+  lost_contact: LostContact = LostContact {},
+}
+
+spec fn texts_fit(rows: [Text], grid: Grid) -> Bool {
+  rows.size <= grid.rows and every row in rows { cells_in(row.chars.remaining()) <= grid.columns }
+}
+
+spec fn says_the_same(texts: [Text], rows: [Row]) -> Bool {
+  texts.size == rows.size and every i in 0..rows.size { texts[i].chars.remaining() == rows[i] }
+}
+
+// `showing` is the version that the display says it has.
+pub fn issue(grid: Grid, pages: [Page], showing: Version?, now: Moment) -> Cycle {
+  proved require every page in pages { fits(page.rows, grid) }
+  claim result.pages.size == pages.size
+  claim every i, sent in result.pages {
+    says_the_same(sent.rows, pages[i].rows)
+      and (if pages[i].topic.ends_at is some(end) { sent.expires_at <= end })
+  }
+
+  claim every sent in result.pages {
+    texts_fit(sent.rows, grid)
+      and texts_fit(sent.fallback, grid)
+      and sent.fallback.size > 0
+      and (sent.kind is :urgent or sent.expires_at <= now + 3m)
+  }
+
+  cycle_seconds = pages.sum(page => page.seconds())
+  timed = pages.map(page => time_page(grid, page, now, 1s * cycle_seconds))
+  version = version_of(grid, pages)
+
+  // A display with a new version reports back at once, so that staff know that it arrived.
+  var next_poll_at = now + if showing == version { poll_interval } else { 1s }
+  for page in timed { next_poll_at = min(next_poll_at, page.expires_at) }
+
+  Cycle {
+    version,
+    urgent_version: version_of(grid, pages.filter(page => page.topic.kind is :urgent)),
+    issued_at: now,
+    next_poll_at,
+    cycle_seconds,
+    pages: timed,
+  }
+}
+
+fn time_page(grid: Grid, page: Page, now: Moment, cycle_length: Duration) -> TimedPage {
+  proved require fits(page.rows, grid)
+  claim says_the_same(result.rows, page.rows)
+  claim texts_fit(result.rows, grid)
+    and texts_fit(result.fallback, grid)
+    and result.fallback.size > 0
+  claim if page.topic.ends_at is some(end) { result.expires_at <= end }
+  claim result.kind is :urgent or result.expires_at <= now + 3m
+
+  // However long the cycle is, an urgent page gets its turn before its lease runs out.
+  lease = if page.topic.kind is :urgent { cycle_length + urgent_lease } else { ordinary_lease }
+  TimedPage {
+    kind: page.topic.kind,
+    language: page.topic.language,
+    seconds: page.seconds(),
+    rows: to_texts(page.rows),
+    expires_at: min(now + lease, page.topic.ends_at else now + lease),
+    fallback: to_texts(fallback(grid, page.topic)),
+  }
+}
+
+fn to_texts(rows: [Row]) -> List<Text> {
+  claim says_the_same(result, rows)
+
+  rows.map(row => to_text(row))
+}
+
+fn to_text(row: Row) -> Text {
+  claim result.chars.remaining() == row
+
+  text = Text.from_chars(row)
+  spec read_back = text.char_list()
+  prove read_back.map(c => Int(u32(c))) == row.map(c => Int(u32(c)))
+  prove read_back.size == row.size
+  prove every i in 0..row.size { read_back.map(c => Int(u32(c)))[i] == Int(u32(row[i])) }
+  prove every i in 0..row.size { read_back[i] == row[i] }
+  text
+}
+
+// The grid counts too, since the fallbacks depend on it.
+pub fn version_of(grid: Grid, pages: [Page]) -> Version {
+  var hash = sha256.Sha256.new()
+  hash.add("{grid}")
+  for page in pages {
+    // No row has a line break in it, so these can't be confused.
+    hash.add("\n{page.topic} {page.rows.size}")
+    for row in page.rows { hash.add("\n{to_text(row)}") }
+  }
+
+  codec.hex(hash.digest()[..16])
+}
