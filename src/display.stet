@@ -18,7 +18,8 @@ pub data Setup is Json {
   languages: Languages = [:ja, :en],
 }
 
-pub data Display { setup: Setup }
+// `token_hash` is the SHA-256 of the token that it polls with, in hex.
+pub data Display { setup: Setup, token_hash: Text? = none }
 
 pub fn Setup.grid(self) -> Grid { Grid { columns: @columns, rows: @rows } }
 

@@ -1,6 +1,7 @@
 // Helpers for the tests that run the real server on a simulated network, disk and clock.
 import json
 import server/scenarios { TestClient, as_user }
+import ./cycle { Cycle, Version }
 import ./departure { Departure }
 import ./main
 import ./notice { Notice }
@@ -41,4 +42,17 @@ pub fn announce(notice: Notice) -> Text {
   reply = dispatcher().post("/notices", json.encode(notice.details))
   expect reply.status() == 201
   "/notices/{reply.text_at("id")}"
+}
+
+// Registers a display of 24 by 2 cells at ueno, and returns a client with its token.
+pub fn install(id: Str, platforms: List<Text>) -> TestClient {
+  setup = json.object().put("columns", 24).put("rows", 2).put("platforms", platforms).finish()
+  expect admin().put("/stations/ueno/displays/{id}", setup).status() == 201
+  holder_of(id, admin().post("/stations/ueno/displays/{id}/token", "").text_at("token"))
+}
+
+pub fn poll(display: TestClient, showing: Version? = none) -> Cycle {
+  reply = display.post("/poll", json.object().put("showing", showing).finish())
+  expect reply.status() == 200
+  json.decode<Cycle>(reply.body)
 }

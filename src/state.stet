@@ -3,9 +3,13 @@ import error
 import server/saved_state { Tx }
 import server/store
 import ./access
+import ./cells { fits }
 import ./departure { Departure }
-import ./display { Display }
+import ./display { Display, Setup }
 import ./notice { Notice }
+import ./page { Page }
+import ./plan
+import ./relevance
 import ./station { Platform, Station }
 
 // A station's id, and then the row's own.
@@ -33,16 +37,37 @@ pub NoticeIndexes is store.Indexes<Text, Notice> {
   }
 }
 
+pub data DisplayIndexes { token: store.Index<Text> }
+
+pub DisplayIndexes is store.Indexes<Key, Display> {
+  fn add_keys(edit self, _key: Key, display: Display) {
+    if display.token_hash is some(hash) { @token.add_unique(hash) }
+  }
+}
+
 pub type State {
   pub stations: store.Table<Text, Station> = store.Table(),
   pub departures: store.Table<Key, Departure, store.InMemory, DepartureIndexes> = store.Table(),
   pub notices: store.Table<Text, Notice, store.InMemory, NoticeIndexes> = store.Table(),
-  pub displays: store.Table<Key, Display> = store.Table(),
+  pub displays: store.Table<Key, Display, store.InMemory, DisplayIndexes> = store.Table(),
 }
 
 pub State is store.Tables
 
 pub const database = saved_state.Database<State>.new()
+
+// What a display should be showing now.
+pub fn State.pages_for(self, station: Str, setup: Setup, now: Moment) -> List<Page> {
+  claim every page in result { fits(page.rows, setup.grid()) }
+
+  var trains = List<Departure>()
+  for row in @departures.all().under(station) {
+    if relevance.may_matter(setup, row.value(), now) { trains.push(row.value()) }
+  }
+
+  newest_first = @notices.all_with_key(it => it.station, station).reversed().values()
+  plan.plan(station, setup, trains, newest_first, now)
+}
 
 pub fn State.has_platforms(self, station: Str, platforms: [Platform]) -> Bool {
   @stations.get(station) is some(found) and platforms.all(platform => found.platforms.has(platform))
@@ -72,6 +97,11 @@ pub fn State.has_platforms_in_use(self, station: Str) -> Bool {
 }
 
 pub State is saved_state.Stored {
+  fn check_caller(self, user: saved_state.AppUser, _now: Moment) {
+    hash = user.key_hash else return
+    if @displays.count_by(it => it.token, hash) == 0 { fail error.new(401, code: "token_revoked") }
+  }
+
   fn rules(before: State, after: State, edit tx: Tx) {
     // A new table won't compile until it's listed here.
     State { stations, departures, notices, displays } = after

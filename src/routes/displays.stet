@@ -1,7 +1,9 @@
-// Admins register displays.
+// Admins register displays, and issue the tokens that they poll with.
+import codec
 import error
 import format
 import json { Json }
+import server/auth
 import server/http { Request, Response }
 import server/verbs { Verbs }
 import /src/access { Admin }
@@ -12,6 +14,7 @@ import /src/station { Slug }
 pub fn add_routes(edit router: http.Router<Text>) {
   router.write("PUT /stations/:station/displays/:id", put)
   router.write("DELETE /stations/:station/displays/:id", delete)
+  router.write("POST /stations/:station/displays/:id/token", issue_token)
 }
 
 data DisplayView is Json { station: Text, id: Text, setup: format.Flat<Setup> }
@@ -34,5 +37,16 @@ fn delete(by: Admin, request: Request, station: Str, id: Str) -> Response {
     _ = error.found(state.displays.get((station, id)))
     state.displays.remove((station, id))
     http.empty(204)
+  })
+}
+
+// The token is shown only here. The display's earlier one stops working.
+fn issue_token(by: Admin, request: Request, station: Str, id: Str) -> Response {
+  database.write(request, by.caller, (state, _) => {
+    token = auth.new_token()
+    var display = error.found(state.displays.get((station, id)))
+    display.token_hash = codec.hex(token.hash)
+    state.displays.put((station, id), display)
+    http.json(201, json.object().finish()).with_token("token", token)
   })
 }
