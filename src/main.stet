@@ -10,6 +10,7 @@ import ./access
 import ./routes/departures
 import ./routes/displays
 import ./routes/notices
+import ./routes/oversight
 import ./routes/polls
 import ./routes/stations
 import ./state { database }
@@ -20,6 +21,7 @@ fn add_routes(edit router: http.Router<Text>) {
   notices.add_routes(edit router)
   displays.add_routes(edit router)
   polls.add_routes(edit router)
+  oversight.add_routes(edit router)
   router.health("/healthz", () => true)
 }
 

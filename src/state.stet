@@ -4,6 +4,8 @@ import server/saved_state { Tx }
 import server/store
 import ./access
 import ./cells { fits }
+import ./contact { Contact }
+import ./cycle { Cycle, Version }
 import ./departure { Departure }
 import ./display { Display, Setup }
 import ./notice { Notice }
@@ -50,6 +52,7 @@ pub type State {
   pub departures: store.Table<Key, Departure, store.InMemory, DepartureIndexes> = store.Table(),
   pub notices: store.Table<Text, Notice, store.InMemory, NoticeIndexes> = store.Table(),
   pub displays: store.Table<Key, Display, store.InMemory, DisplayIndexes> = store.Table(),
+  pub contacts: store.Table<Key, Contact> = store.Table(),  // by display
 }
 
 pub State is store.Tables
@@ -67,6 +70,11 @@ pub fn State.pages_for(self, station: Str, setup: Setup, now: Moment) -> List<Pa
 
   newest_first = @notices.all_with_key(it => it.station, station).reversed().values()
   plan.plan(station, setup, trains, newest_first, now)
+}
+
+pub fn State.cycle_for(self, key: Key, showing: Version?, now: Moment) -> Cycle {
+  setup = error.found(@displays.get(key)).setup
+  cycle.issue(setup.grid(), @pages_for(key.0, setup, now), showing, now)
 }
 
 pub fn State.has_platforms(self, station: Str, platforms: [Platform]) -> Bool {
@@ -104,7 +112,7 @@ pub State is saved_state.Stored {
 
   fn rules(before: State, after: State, edit tx: Tx) {
     // A new table won't compile until it's listed here.
-    State { stations, departures, notices, displays } = after
+    State { stations, departures, notices, displays, contacts } = after
 
     is_admin = tx.role >= access.admin_role
     is_dispatcher = tx.role >= access.dispatcher_role
@@ -113,6 +121,12 @@ pub State is saved_state.Stored {
       and displays.all_changes(before.displays, (_, _, _) => is_admin)
 
     tx.guard_rule("only admins change stations and displays", by_admin)
+
+    by_itself = contacts.all_changes(before.contacts, (key, _, now) => {
+      if now is none { not displays.has(key) } else { access.display_key(tx.user_id) == key }
+    })
+
+    tx.guard_rule("only a display says what it shows", by_itself)
 
     displays_within_quota = displays.all_changes(before.displays, ((station, _), _, _) => {
       displays.count_under(station) <= 500

@@ -14,9 +14,14 @@ fn sample_state() -> State {
   state
 }
 
-fn is_allowed(role: Int, make_edit: fn(edit State), now: Moment = at("18:00")) -> Bool {
+fn is_allowed(
+  role: Int,
+  make_edit: fn(edit State),
+  now: Moment = at("18:00"),
+  who: Str = "someone",
+) -> Bool {
   before = sample_state()
-  var after = copy before, tx = saved_state.fake_tx("someone", now, role)
+  var after = copy before, tx = saved_state.fake_tx(who, now, role)
   make_edit(edit after)
   saved_state.run_rules(before, after, edit tx)
   tx.broken_rule is none
@@ -63,4 +68,11 @@ test "only dispatchers change notices, until they end" {
   expect is_allowed(dispatcher_role, state => state.notices.remove("n"))
   expect not is_allowed(staff_role, state => state.notices.remove("n"))
   expect is_allowed(0, state => state.notices.remove("n"), at("19:00"))
+}
+
+test "only a display says what it shows" {
+  who = each("display:ueno/east", "display:ueno/west", "aki")
+  latest = Contact { polled_at: at("18:00"), showing: none, sent: "0".repeat(32) }
+  expect (who == "display:ueno/east")
+    == is_allowed(admin_role, state => state.contacts.put(("ueno", "east"), latest), who: who)
 }

@@ -36,6 +36,7 @@ fn delete(by: Admin, request: Request, station: Str, id: Str) -> Response {
   database.write(request, by.caller, (state, _) => {
     _ = error.found(state.displays.get((station, id)))
     state.displays.remove((station, id))
+    state.contacts.remove((station, id))
     http.empty(204)
   })
 }

@@ -1,9 +1,9 @@
-// A display asks what to show.
-import error
+// A display says what it has, and asks what to show.
 import json { Json }
 import server/http { Request, Response, SignedIn }
 import server/verbs { Verbs }
 import /src/access
+import /src/contact { Contact }
 import /src/cycle { Version }
 import /src/state { database }
 
@@ -17,10 +17,16 @@ data Poll is Json { showing: Version? = none }
 fn poll(caller: SignedIn<Text>, request: Request, asked: Poll) -> Response {
   key = access.display_key(caller.id) else panic("only displays reach this route")
   now = Clock.now()
-  issued = database.read(request, state => {
-    setup = error.found(state.displays.get(key)).setup
-    cycle.issue(setup.grid(), state.pages_for(key.0, setup, now), asked.showing, now)
-  })
+  issued = database.read(request, state => state.cycle_for(key, asked.showing, now))
+  latest = Contact { polled_at: now, showing: asked.showing, sent: issued.version }
+  database.change(caller, (state, tx) => {
+    tx.allow_when_full()
+    state.contacts.put(key, latest)
+  }) catch e {
+    // Passengers still need their pages if the disk has failed. Staff see the display go silent.
+    if e.status < 500 { fail e }
+    Log.line("couldn't record a poll: {e}")
+  }
 
   http.json_of(200, issued)
 }

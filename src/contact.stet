@@ -1,0 +1,38 @@
+// What's known of what a display shows.
+import ./cycle { Version, poll_interval }
+
+// A display's latest poll. Its reply may have been lost, so the display has one of two versions:
+// the one that it said it was `showing`, or the one that it was `sent`.
+pub data Contact { polled_at: Moment, showing: Version?, sent: Version }
+
+pub type Status = current | superseded | out_of_contact | unconfirmed
+
+const longest_silence = poll_interval * 4
+
+// `wanted` is the version that the display would be sent now.
+pub fn status(latest: Contact?, wanted: Version, now: Moment) -> Status {
+  claim (result is :current)
+    == (latest is some(contact)
+      and contact.showing == wanted
+      and contact.sent == wanted
+      and contact.polled_at - 1m <= now <= contact.polled_at + 1m)
+
+  // Whichever version the display has, staff hear of it if it's the wrong one.
+  claim if latest is some(contact) {
+    every held: Version {
+      if (contact.showing == held or contact.sent == held) and held != wanted {
+        result is :superseded
+      }
+    }
+  }
+
+  last = latest else return :unconfirmed
+  if last.sent != wanted or (last.showing is some(shown) and shown != wanted) { return :superseded }
+
+  // A poll that seems to be in the future was made before the clock was set back.
+  if not (last.polled_at - longest_silence <= now <= last.polled_at + longest_silence) {
+    return :out_of_contact
+  }
+
+  if last.showing is none { :unconfirmed } else { :current }
+}

@@ -1,0 +1,74 @@
+// Staff see which displays show superseded information, and what each should be showing.
+import error
+import format
+import json { Json }
+import server/http { Request }
+import server/verbs { Verbs }
+import /src/access { Staff }
+import /src/contact { Status }
+import /src/cycle { Cycle, Version }
+import /src/display { Setup }
+import /src/state { database, Key, State }
+import ./paging { Limit, Listing }
+
+pub fn add_routes(edit router: http.Router<Text>) {
+  // This may plan a cycle for every display on the railway.
+  router.with(http.Options { slow: :finish }, group => group.read("GET /displays", list))
+  router.read("GET /stations/:station/displays/:id/cycle", preview)
+}
+
+data Search is http.Query {
+  station: Text? = none,
+  status: Status? = none,
+  from: Text = "",
+  limit: Limit = 50,
+}
+
+data Report {
+  station: Text,
+  id: Text,
+  setup: format.Flat<Setup>,
+  status: Status,
+  showing: Version?,
+  should_show: Version,
+  last_poll_at: Moment?,
+}
+
+Report is Json { writes_null = true }
+
+fn list(_: Staff, request: Request, search: Search) -> Listing<Report> {
+  now = Clock.now()
+  database.read(request, state => {
+    var rows = state.displays.all()
+    if search.station is some(station) {
+      // An empty list for a mistyped name would look like good news.
+      _ = error.found(state.stations.get(station))
+      rows = rows.under(station)
+    }
+
+    Listing.of(rows.page(search.from, search.limit, (key, display) => {
+      report = report_on(state, key, display.setup, now)
+      if search.status is none or search.status == report.status { report } else { none }
+    }))
+  })
+}
+
+fn report_on(state: State, key: Key, setup: Setup, now: Moment) -> Report {
+  (station, id) = key
+  should_show = cycle.version_of(setup.grid(), state.pages_for(station, setup, now))
+  latest = state.contacts.get(key)
+  Report {
+    station,
+    id,
+    setup: format.Flat(setup),
+    status: contact.status(latest, should_show, now),
+    showing: latest?.showing,
+    should_show,
+    last_poll_at: latest?.polled_at,
+  }
+}
+
+fn preview(_: Staff, request: Request, station: Str, id: Str) -> Cycle {
+  now = Clock.now()
+  database.read(request, state => state.cycle_for((station, id), showing: none, now))
+}
