@@ -54,5 +54,5 @@ pub fn install(id: Str, platforms: List<Text>) -> TestClient {
 pub fn poll(display: TestClient, showing: Version? = none) -> Cycle {
   reply = display.post("/poll", json.object().put("showing", showing).finish())
   expect reply.status() == 200
-  json.decode<Cycle>(reply.body)
+  json.try_decode<Cycle>(reply.body) else panic("the reply is not a cycle")
 }

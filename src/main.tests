@@ -1,0 +1,74 @@
+// Tests of the whole server. Each route's own are beside it in routes/.
+import server/access_test { Customer }
+import server/request_search
+import server/scenarios { TestClient, wait }
+import ./samples { lift_closed, notice_of, train }
+import ./scenes { admin, announce, dispatcher, enter, install, poll, staff, with_ueno }
+
+with scenarios
+
+// Sends each kind of request once, for the two tests below to copy. Everyone works for one railway,
+// so they share everything, and it's the roles that are kept apart.
+fn set_up(name: Str) -> Customer {
+  display = install(name, ["1"])
+  _ = dispatcher().patch(enter(train("18:30", "1")), `{"platform":"2"}`)
+  _ = admin()
+    .put("/stations/ueno/displays/{name}", `{"columns":32,"rows":3,"languages":["en","ja"]}`)
+  _ = admin().put("/stations/oji", `{"platforms":["1","2"]}`)
+  notice = announce(notice_of(lift_closed(), urgent: false))
+  _ = dispatcher().patch(notice, `{"urgent":true,"places":[{"station":"ueno"},{"station":"oji"}]}`)
+  _ = poll(display, poll(display).version)
+  Customer {
+    people: [admin(), dispatcher(), staff(), display],
+    refused: [
+      (dispatcher(), "PUT /stations/:station"),
+      (dispatcher(), "POST PUT DELETE /stations/:station/displays/*"),
+      (staff(), "POST PUT PATCH DELETE /*"),
+      (display, "/* except /poll /healthz"),
+    ],
+  }
+}
+
+test "each role is kept to its own routes" {
+  set_time_limit(5m)
+  access_test.run(with_ueno, set_up, [:shared("/*")])
+}
+
+test "no sequence of requests breaks a rule or gets a 500" (seed: request_search.Seed) {
+  set_time_limit(5m)
+  request_search.run(with_ueno, seed, set_up)
+}
+
+// Plays a display as README.md says to, polling before each page. Returns the rows that it showed.
+fn watch(display: TestClient, length: Duration) -> Set<Text> {
+  var held = poll(display), next = 0, seen = Set<Text>()
+  until = Clock.now() + length
+  while Clock.now() < until {
+    fresh = poll(display, held.version)
+    if fresh.urgent_version != held.urgent_version or next >= fresh.pages.size { next = 0 }
+    held = fresh
+
+    page = held.pages[next]
+    expect Clock.now() < page.expires_at
+    seen.add(page.rows.join("|"))
+    wait(1s * page.seconds)
+    next += 1
+  }
+
+  seen
+}
+
+test "every urgent notice gets its turn, though trains leave faster than the cycle goes round" {
+  set_time_limit(2m)
+  with_ueno(() => {
+    display = install("one", ["1"])
+    for i in 0..5 { _ = enter(train("18:0{i}", "1")) }
+    for i in 0..10 {
+      text = samples.bilingual("警報{i}", "警報{i}", "Alert {i}", "Alert {i}")
+      _ = announce(notice_of(text, urgent: true))
+    }
+
+    seen = watch(display, 1s * poll(display).cycle_seconds)
+    for i in 0..10 { expect seen.has("警報{i}") and seen.has("Alert {i}") }
+  })
+}
