@@ -13,7 +13,8 @@ import ./paging { Limit, Listing }
 
 pub fn add_routes(edit router: http.Router<Text>) {
   // This may plan a cycle for every display on the railway.
-  router.with(http.Options { slow: :finish }, group => group.read("GET /displays", list))
+  long_read = http.Options { slow: :finish, time_limit: 2m }
+  router.with(long_read, group => group.read("GET /displays", list))
   router.read("GET /stations/:station/displays/:id/cycle", preview)
 }
 

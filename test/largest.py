@@ -1,0 +1,141 @@
+#!/usr/bin/env python3
+"""Runs the built server on a station that's at every limit, and kills it to see what was saved."""
+import http.client
+import json
+import os
+import subprocess
+import threading
+import time
+import unicodedata
+from concurrent.futures import ThreadPoolExecutor
+from datetime import datetime, timedelta, timezone
+
+ADMIN = "an-admin-token-for-this-test"
+STATION = "/stations/tokyo"
+PLATFORMS = [str(number) for number in range(1, 101)]
+NOW = datetime.now(timezone.utc)
+thread_data = threading.local()
+
+
+def start():
+    settings = dict(os.environ, ADMIN_TOKENS=f"aki:{ADMIN}")
+    with open("server.log", "a") as log:
+        server = subprocess.Popen(
+            [os.environ["PROGRAM"]], env=settings, stdout=subprocess.PIPE, stderr=log
+        )
+    assert server.stdout.readline(), "the server didn't start"
+    return server
+
+
+def call(method, path, body=None, status=200, token=ADMIN):
+    if not hasattr(thread_data, "connection"):
+        thread_data.connection = http.client.HTTPConnection("127.0.0.1", int(os.environ["PORT"]))
+    headers = {"authorization": f"Bearer {token}", "content-type": "application/json"}
+    sent = None if body is None else json.dumps(body, ensure_ascii=False).encode()
+    thread_data.connection.request(method, path, sent, headers)
+    reply = thread_data.connection.getresponse()
+    text = reply.read()
+    assert reply.status == status, (method, path, reply.status, text[:300])
+    return json.loads(text)
+
+
+def timed(what, work):
+    """Runs `work` in a new thread, so that it never gets a connection that has gone stale."""
+    began = time.monotonic()
+    with ThreadPoolExecutor(1) as pool:
+        result = pool.submit(work).result()
+    print(f"{what}: {time.monotonic() - began:.2f} s")
+    return result
+
+
+def in_parallel(work, items):
+    with ThreadPoolExecutor(16) as pool:
+        return list(pool.map(work, items))
+
+
+def bilingual(ja_long, ja_short, en_long, en_short):
+    return {"ja": {"long": ja_long, "short": ja_short}, "en": {"long": en_long, "short": en_short}}
+
+
+LONGEST_JA, LONGEST_EN = "運転を見合わせます。" * 30, "No trains." * 30
+LONGEST = bilingual(LONGEST_JA, LONGEST_JA, LONGEST_EN, LONGEST_EN)
+
+
+def add_display(number):
+    """The first is the smallest that there can be, and the second is the largest."""
+    setups = [{"columns": 10, "rows": 1}, {"columns": 200, "rows": 40}]
+    usual = {"columns": 32, "rows": 3, "platforms": [PLATFORMS[number % 100]]}
+    setup = setups[number] if number < len(setups) else usual
+    path = f"{STATION}/displays/d{number}"
+    call("PUT", path, setup, 201)
+    return setup, call("POST", f"{path}/token", status=201)["token"]
+
+
+def add_moved_train(number):
+    train = {
+        "time": (NOW + timedelta(minutes=30 + number % 120)).isoformat(),
+        "platform": PLATFORMS[number % 100],
+        "destination": bilingual(LONGEST_JA, "大井", LONGEST_EN, "Oi"),
+        "service": LONGEST,
+        "delay_minutes": 1440,
+    }
+    added = call("POST", f"{STATION}/departures", train, 201)
+    call("PATCH", f"{STATION}/departures/{added['id']}", {"platform": PLATFORMS[number % 100 - 1]})
+
+
+def add_notice(number):
+    places = [{"station": "tokyo"}] + [{"station": f"s{i}"} for i in range(499)]
+    call("POST", "/notices", {"urgent": number < 20, "places": places, "text": LONGEST}, 201)
+
+
+def fill():
+    call("PUT", STATION, {"platforms": PLATFORMS}, 201)
+    in_parallel(lambda i: call("PUT", f"/stations/s{i}", {"platforms": ["1"]}, 201), range(499))
+    displays = in_parallel(add_display, range(500))
+    in_parallel(add_moved_train, range(10_000))
+    in_parallel(add_notice, range(40))
+    return displays
+
+
+def cells(row):
+    return sum(2 if unicodedata.east_asian_width(c) in "WFA" else 1 for c in row)
+
+
+def check_poll(display):
+    setup, token = display
+    cycle = call("POST", "/poll", {}, token=token)
+    for page in cycle["pages"]:
+        for rows in (page["rows"], page["fallback"]):
+            assert 1 <= len(rows) <= setup["rows"], page
+            assert all(cells(row) <= setup["columns"] for row in rows), page
+
+    def text_of(kind, language):
+        pages = [p for p in cycle["pages"] if (p["kind"], p["language"]) == (kind, language)]
+        return "".join(row for page in pages for row in page["rows"]).replace(" ", "")
+
+    assert text_of("urgent", "ja") == LONGEST_JA * 20
+    assert text_of("urgent", "en") == LONGEST_EN.replace(" ", "") * 20
+    trains = text_of("departures", "ja")
+    changes = trains.count("番線に変更") + trains.count("→")
+    assert changes == (200 if "platforms" in setup else 10_000), changes
+
+
+server = start()
+try:
+    displays = timed("filling the station", fill)
+    server.kill()
+    server.wait()
+    server = timed("restarting", start)
+    timed("polling the smallest display", lambda: check_poll(displays[0]))
+    timed("polling the largest display", lambda: check_poll(displays[1]))
+    timed("polling 20 others", lambda: [check_poll(display) for display in displays[2:22]])
+    search = timed("searching 500 displays", lambda: call("GET", "/displays?status=current"))
+    assert search["items"] == []
+    timed("saving the station", lambda: call("PUT", STATION, {"platforms": PLATFORMS}))
+    timed("saving a display", lambda: call("PUT", f"{STATION}/displays/d0", displays[0][0]))
+    for path in (f"{STATION}/departures", "/notices", "/stations"):
+        assert timed(f"listing {path}", lambda: call("GET", f"{path}?limit=200"))["items"]
+    server.terminate()
+    assert server.wait(30) == 0, "the server didn't stop cleanly"
+finally:
+    server.kill()
