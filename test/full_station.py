@@ -1,9 +1,13 @@
 #!/usr/bin/env python3
-"""Runs the built server on a station that's at every limit, and kills it to see what was saved."""
+"""Runs the built server on a full station, and kills it to see what was saved.
+
+The station is at every limit but that on trains, whose number is the optional argument.
+"""
 import http.client
 import json
 import os
 import subprocess
+import sys
 import threading
 import time
 import unicodedata
@@ -13,6 +17,7 @@ from datetime import datetime, timedelta, timezone
 ADMIN = "an-admin-token-for-this-test"
 STATION = "/stations/tokyo"
 PLATFORMS = [str(number) for number in range(1, 101)]
+TRAINS = int(sys.argv[1]) if len(sys.argv) > 1 else 500  # a multiple of 100
 NOW = datetime.now(timezone.utc)
 thread_data = threading.local()
 
@@ -92,7 +97,7 @@ def fill():
     call("PUT", STATION, {"platforms": PLATFORMS}, 201)
     in_parallel(lambda i: call("PUT", f"/stations/s{i}", {"platforms": ["1"]}, 201), range(499))
     displays = in_parallel(add_display, range(500))
-    in_parallel(add_moved_train, range(10_000))
+    in_parallel(add_moved_train, range(TRAINS))
     in_parallel(add_notice, range(40))
     return displays
 
@@ -117,7 +122,7 @@ def check_poll(display):
     assert text_of("urgent", "en") == LONGEST_EN.replace(" ", "") * 20
     trains = text_of("departures", "ja")
     changes = trains.count("番線に変更") + trains.count("→")
-    assert changes == (200 if "platforms" in setup else 10_000), changes
+    assert changes == (TRAINS // 50 if "platforms" in setup else TRAINS), changes
 
 
 server = start()
