@@ -21,7 +21,9 @@ pub table char_width(c: Char) -> Int {
 
 // Kana, kanji, and Japanese and full-width punctuation take two cells.
 claim every c: Char {
-  if c is '\u{3000}'..='\u{9fff}' | '\u{ff01}'..='\u{ff60}' { char_width(c) == 2 }
+  if c is '\u{3000}'..='\u{faff}' | '\u{ff01}'..='\u{ff60}' | '\u{10000}'..='\u{3ffff}' {
+    char_width(c) == 2
+  }
 }
 
 pub spec fn cells_in(chars: [Char]) -> Int { chars.sum(c => char_width(c)) }

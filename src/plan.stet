@@ -74,6 +74,13 @@ pub fn plan(
     }
   }
 
+  // Every other train that's picked appears too.
+  claim every train in pick_trains(setup, trains, now) {
+    every language in setup.languages {
+      has_train(result, language, rows_of(setup, train, language), setup.grid(), train.gone_at())
+    }
+  }
+
   current =
     notices.filter(notice => notice.is_in_force(now) and is_meant_for(notice, station, setup))
   urgent = urgent_pages(setup, current.filter(notice => notice.details.urgent))
