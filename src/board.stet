@@ -30,19 +30,6 @@ pub spec fn has_train(
     })
 }
 
-pub proof fn more_pages_keep_train(
-  some_pages: [Page],
-  all_pages: [Page],
-  language: Language,
-  rows: [Row],
-  grid: Grid,
-  gone_at: Moment,
-) {
-  require every page in some_pages { all_pages.has(page) }
-  require has_train(some_pages, language, rows, grid, gone_at)
-  claim has_train(all_pages, language, rows, grid, gone_at)
-}
-
 // A train's rows in each language. They're empty in one that the display doesn't use.
 data Entry { ja: List<Row>, en: List<Row>, gone_at: Moment }
 

@@ -43,8 +43,6 @@ pub spec fn shows(rows: [Row], words: [Char]) -> Bool {
 pub proof fn shown_between(rows: [Row], before: [Char], words: [Char], after: [Char]) {
   require ink_of_rows(rows) == ink(before) + ink(words) + ink(after)
   claim shows(rows, words)
-
-  prove ink_of_rows(rows)[ink(before).size..ink(before).size + ink(words).size] == ink(words)
 }
 
 pub spec fn all_within(rows: [Row], columns: Int) -> Bool {
@@ -77,8 +75,6 @@ pub fn wrap(chars: [Char], columns: Columns) -> List<Row> {
   good_breaks = break_opportunities(chars)
   var rows = List<Row>(), start = 0
   while start < chars.size {
-    invariant 0 <= start <= chars.size
-    invariant all_within(rows, columns)
     invariant ink_of_rows(rows) == ink(chars[..start])
 
     if chars[start] == ' ' {
@@ -103,7 +99,6 @@ fn row_end(chars: [Char], start: Size, columns: Columns, good_breaks: Set<Int>) 
   var end = start + 1, used = char_width(chars[start]), best: Size? = none
   loop {
     invariant start < end <= chars.size and used == cells_in(chars[start..end]) <= columns
-    invariant if best is some(at) { start < at <= end and cells_in(chars[start..at]) <= columns }
 
     if good_breaks.has(end) { best = end }
     if end == chars.size or used + char_width(chars[end]) > columns { return best else end }

@@ -118,9 +118,6 @@ fn to_text(row: Row) -> Text {
   text = Text.from_chars(row)
   spec read_back = text.char_list()
   prove read_back.map(c => Int(u32(c))) == row.map(c => Int(u32(c)))
-  prove read_back.size == row.size
-  prove every i in 0..row.size { read_back.map(c => Int(u32(c)))[i] == Int(u32(row[i])) }
-  prove every i in 0..row.size { read_back[i] == row[i] }
   text
 }
 

@@ -25,11 +25,6 @@ pub fn paginate(grid: Grid, topic: Topic, rows: [Row]) -> List<Page> {
 
   var pages = List<Page>(), start = 0
   while start < rows.size {
-    invariant 0 <= start <= rows.size and ink_of_pages(pages) == ink_of_rows(rows[..start])
-    invariant every row in rows[..start] {
-      any page in pages { page.rows.has(row) }
-    }
-
     invariant if start == 0 {
       pages.size == 0
     } else {

@@ -1,5 +1,5 @@
 // Plans one display's cycle: urgent notices, then trains, then the other notices.
-import ./board { has_train, more_pages_keep_train, rows_of, train_pages }
+import ./board { has_train, rows_of, train_pages }
 import ./cells { fits, ink }
 import ./departure { Departure }
 import ./display { Setup }
@@ -41,10 +41,6 @@ proof fn more_pages_keep_notices(pages: [Page], more: [Page]) {
     every language: Language {
       if has_notice(pages, notice, language) { has_notice(pages + more, notice, language) }
     }
-  }
-
-  prove every end in 0..=pages.size {
-    every start in 0..=end { (pages + more)[start..end] == pages[start..end] }
   }
 }
 
@@ -89,23 +85,12 @@ pub fn plan(
   others = current
     .filter(notice => not notice.details.urgent)
     .flat_map(notice => in_own_languages(setup, notice))
-  spec board_pages = board
   proof more_pages_keep_notices(urgent, board)
-  proof more_pages_keep_notices(urgent + board, others)
   pages = urgent + board + others
   prove every train in picked {
     every language in setup.languages {
       has_train(pages, language, rows_of(setup, train, language), setup.grid(), train.gone_at())
     }
-  } by {
-    more_pages_keep_train(
-      board_pages,
-      pages,
-      language,
-      rows_of(setup, train, language),
-      setup.grid(),
-      train.gone_at(),
-    )
   }
 
   pages
@@ -119,11 +104,7 @@ fn urgent_pages(setup: Setup, notices: [Notice]) -> List<Page> {
 
   first = setup.languages[0]
   var pages = List<Page>()
-  for at, notice in notices {
-    invariant every done in notices[..at] {
-      has_notice(pages, done, :ja) and has_notice(pages, done, :en)
-    }
-
+  for notice in notices {
     add_notice(edit pages, setup, notice, first)
     add_notice(edit pages, setup, notice, first.other())
   }

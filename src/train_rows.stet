@@ -81,13 +81,7 @@ fn arrange(shape: Shape, grid: Grid, words: Words) -> List<Row> {
   }
 
   if shape is :destination_below {
-    proof shown_between(rows, [], time, remarks + service + destination)
     proof shown_between(rows, time, remarks, service + destination)
-    proof shown_between(rows, time + remarks + service, destination, [])
-  } else {
-    proof shown_between(rows, [], time, service + destination + remarks)
-    proof shown_between(rows, time + service, destination, remarks)
-    proof shown_between(rows, time + service + destination, remarks, [])
   }
 
   rows
@@ -120,10 +114,6 @@ fn wrapped(grid: Grid, time: [Char], destination: [Char], remarks: [Char]) -> Li
     spec page = first_page(rows, grid)
     spec more = page[heading.size..]
     prove page == heading + more
-    spec after = ink_of_rows(more)
-    prove ink(after) == after
-    proof shown_between(page, [], time, destination + after)
-    proof shown_between(page, time, destination, after)
   }
 
   rows
