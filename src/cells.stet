@@ -1,5 +1,4 @@
 // Measures text in a display's cells, and wraps it into rows.
-import extra/ucd/breaks
 
 // The narrowest display has room for a train's time, and for the shortest fallback.
 pub type Columns = Int where 10 <= it <= 200
@@ -72,7 +71,6 @@ pub fn wrap(chars: [Char], columns: Columns) -> List<Row> {
   claim all_within(result, columns)
   claim ink_of_rows(result) == ink(chars)
 
-  good_breaks = break_opportunities(chars)
   var rows = List<Row>(), start = 0
   while start < chars.size {
     invariant ink_of_rows(rows) == ink(chars[..start])
@@ -82,7 +80,7 @@ pub fn wrap(chars: [Char], columns: Columns) -> List<Row> {
       continue
     }
 
-    end = row_end(chars, start, columns, good_breaks)
+    end = row_end(chars, start, columns)
     rows.push(copy chars[start..end])
     start = end
   }
@@ -92,7 +90,7 @@ pub fn wrap(chars: [Char], columns: Columns) -> List<Row> {
 
 // Returns where the row that begins at `start` ends. That's the last good break that fits, or the
 // last character that does if a word is wider than the row.
-fn row_end(chars: [Char], start: Size, columns: Columns, good_breaks: Set<Int>) -> Size {
+fn row_end(chars: [Char], start: Size, columns: Columns) -> Size {
   require start < chars.size
   claim start < result <= chars.size and cells_in(chars[start..result]) <= columns
 
@@ -100,23 +98,27 @@ fn row_end(chars: [Char], start: Size, columns: Columns, good_breaks: Set<Int>) 
   loop {
     invariant start < end <= chars.size and used == cells_in(chars[start..end]) <= columns
 
-    if good_breaks.has(end) { best = end }
+    if is_good_break(chars, end) { best = end }
     if end == chars.size or used + char_width(chars[end]) > columns { return best else end }
     used += char_width(chars[end])
     end += 1
   }
 }
 
-// The positions at which Unicode lets a row end, including the end of the last word. It keeps
-// English words whole, and keeps Japanese punctuation such as 。 off the start of a row.
-fn break_opportunities(chars: [Char]) -> Set<Int> {
-  text = Text.from_chars(chars)
-  var positions = Set<Int>(), at = 0
-  for segment in breaks.line_segments(text) {
-    at += segment.text.char_count()
-    positions.add(at)
-    at += segment.trailing_space.char_count()
-  }
+// Japanese may break between any two characters, but not before a closing mark, a small kana or a
+// long vowel, nor after an opening mark.
+const never_first = "、。，．・：；？！）」』】〕〉》］\u{ff5d}ー～々ぁぃぅぇぉっゃゅょァィゥェォッャュョヶ｡､｣ｰﾞﾟ,.:;!?)".char_list()
+const never_last = "（「『【〔〈《［\u{ff5b}｢(".char_list()
 
-  positions
+// Whether a row may end just before `at`, without splitting an English word or a number and its
+// unit, as in 3番線.
+fn is_good_break(chars: [Char], at: Size) -> Bool {
+  require 0 < at <= chars.size
+
+  last = chars[at - 1]
+  if last == ' ' { return false }
+  next = chars.get(at) else return true
+  if next == ' ' or last == '-' { return true }
+  if last.is_digit() or never_first.has(next) or never_last.has(last) { return false }
+  last >= '\u{3000}' or next >= '\u{3000}'
 }

@@ -25,6 +25,8 @@ test wrapped {
   "Higashimatsuyama", 10         => "Higashimat|suyama"
   "地震のため運転を見合わせ", 11 => "地震のため|運転を見合|わせ"
   "運転を中止。避難を", 10       => "運転を中|止。避難を"
+  "のりばは12番線", 10           => "のりばは|12番線"
+  "次の快速「あさま」", 10       => "次の快速|「あさま」"
 }
 
 test "rows fit, and only spaces are lost" (text: Text, columns: Columns) {
