@@ -1,3 +1,107 @@
 # Platform Display Page Planner
 
-An HTTP service that gives each railway display a timed cycle of pages. SPEC.md is the brief.
+An HTTP service that gives each of a Japanese railway's displays a timed cycle of pages, suited to
+its platforms, size and languages. Dispatchers enter departures, platform changes and notices.
+Displays poll for what to show, and staff see which of them still show superseded information.
+
+SPEC.md is the brief. NOTES.md has the open questions, and the choices made where it's silent.
+
+## Running it
+    stet build
+    export ADMIN=$(openssl rand -hex 16)
+    ADMIN_TOKENS=aki:$ADMIN tmp/main &
+
+| Setting | Meaning |
+|-|-|
+| `ADMIN_TOKENS` | Who may set up stations and displays, as `name:token,name:token`. Required |
+| `DISPATCHER_TOKENS` | Who may enter departures and notices. Admins may too |
+| `STAFF_TOKENS` | Who may only look |
+| `HOST`, `PORT`, `DATA` | The address, 127.0.0.1:8080, and the folder for its data, `data` |
+
+Set up a display, enter a train, move it to another platform, and poll as the display:
+
+    api() { curl -s -X "$1" "127.0.0.1:8080$2" -H "Authorization: Bearer $ADMIN" ${3:+--json "$3"}; }
+    api PUT /stations/ueno '{"platforms": ["1", "2"]}'
+    api PUT /stations/ueno/displays/east '{"platforms": ["1"], "columns": 32, "rows": 2}'
+    TOKEN=$(api POST /stations/ueno/displays/east/token | cut -d'"' -f4)
+    TRAIN=$(api POST /stations/ueno/departures '{
+      "time": "'$(date -u -d +20min +%FT%R:00Z)'", "platform": "1",
+      "destination": {"ja": {"long": "成田空港第1ターミナル", "short": "成田空港"},
+                      "en": {"long": "Narita Airport Terminal 1", "short": "Narita Airport"}}
+    }' | cut -d'"' -f4)
+    api PATCH /stations/ueno/departures/$TRAIN '{"platform": "2"}'
+    api POST /notices '{"urgent": true, "places": [{"station": "ueno"}],
+      "text": {"ja": {"long": "地震のため運転を見合わせています", "short": "地震 運転見合わせ"},
+               "en": {"long": "Trains are suspended after an earthquake", "short": "Quake: no trains"}}}'
+    curl -s 127.0.0.1:8080/poll -H "Authorization: Bearer $TOKEN" --json '{}'
+    api GET '/displays?station=ueno'
+
+## Routes
+Bodies are JSON, and times are RFC 3339. A *text* has a `long` and a `short` wording under each of
+`ja` and `en`, as above. A PATCH has only the fields that change. A list has `items`, and a `next`
+to pass as `?from=`, and takes a `?limit=` of up to 200. To retry a write safely, send an
+`Idempotency-Key` header.
+
+| Route | Who | What |
+|-|-|-|
+| `PUT /stations/:station` | admin | `platforms` |
+| `PUT`, `DELETE /stations/:station/displays/:id` | admin | `columns` (10 to 200 half-width cells), `rows` (1 to 40), `platforms` (left out for a concourse), `languages` (`["ja","en"]` if left out) |
+| `POST /stations/:station/displays/:id/token` | admin | Issues the display's token, in place of any earlier one |
+| `POST /stations/:station/departures` | dispatcher | `time`, `platform`, `destination` (a text), and optionally `service` (a text, such as Rapid), `delay_minutes` and `cancelled` |
+| `PATCH`, `DELETE /stations/:station/departures/:id` | dispatcher | A new `platform` is a platform change |
+| `POST /notices`, and `PATCH`, `DELETE /notices/:id` | dispatcher | `urgent`, `text`, `places` (each a `station`, and its `platforms` unless it's for all), and optionally `ends_at` |
+| `GET /stations`, `/stations/:station/departures`, `/notices` | staff | Lists |
+| `GET /displays?station=&status=` | staff | Each display's `status` and `last_poll_at`. Both filters are optional |
+| `GET /stations/:station/displays/:id/cycle` | staff | What the display would be sent now |
+| `POST /poll` | display | `showing`, the `version` that it has, if any |
+| `GET /healthz` | anyone | Whether the service is up |
+
+A display's status is the first of these that applies:
+- `superseded`: what it last said it was showing, or was last sent, isn't what it should show now.
+- `out_of_contact`: it hasn't polled for a minute.
+- `unconfirmed`: it has never polled, or had nothing to show when it last did.
+- `current`.
+
+## What a display does
+A poll's reply has a `version`, an `urgent_version`, `issued_at`, `next_poll_at`, `cycle_seconds`,
+`lost_contact`, and `pages` such as this:
+
+    {"kind": "departures", "language": "en", "seconds": 6,
+     "rows": ["18:05 Narita Airport  Now Plat.2"], "expires_at": "2027-03-01T08:48:00.000Z",
+     "fallback": ["Please ask staff for train", "information"]}
+
+1. Show each page for its `seconds`, round and round. Its `kind` is `urgent`, `departures`,
+   `no_departures` or `notice`. Rows start at the top left.
+2. Poll again at `next_poll_at`, one poll at a time. Times are by the service's clock, which read
+   `issued_at` as it replied.
+3. Replace the pages with each reply's, which renews their expiry. If `urgent_version` has changed,
+   start from the first page. **Otherwise keep your place in the cycle,** even if `version` has
+   changed, or later pages may never get their turn.
+4. If a poll fails, do as `lost_contact` says: retry every 5 seconds, keep cycling, and from a
+   page's `expires_at` show its `fallback` in its place.
+
+## What's proved, and what's tested
+Proved for every input:
+- No row or fallback in a cycle is wider than the display, and no page is taller. Kana and kanji
+  count as two cells.
+- Each train that's picked has its time and the whole of its long or short destination on one page,
+  in each of the display's languages, provided that a page can hold the short one. Refusing the
+  trains and displays for which it can't is only tested.
+- An upcoming train that has moved is in the cycle, with its remarks, on its new platform and on
+  every old one, and no route makes a train forget a platform. The remarks' words, such as "Now
+  Plat.2", and the time's digits are only tested.
+- Every urgent notice that's in force for a display is in its cycle in both languages, with the
+  whole of one wording in each.
+- Every page has a fallback. The page with a train's time and destination expires by the time that
+  the train has gone, and an urgent notice's pages by its end. Any page that isn't urgent expires
+  within three minutes.
+- A display is reported as current only if it polled within a minute of now, and both the version that
+  it reported and the one that it was sent are the version that it should show.
+
+"Whole" leaves out spaces, which are dropped where a row breaks. The proofs take a station's trains
+and notices as given. Looking those up, telling when a train is upcoming or gone and when a notice is
+in force, writing the JSON, hashing pages into versions and recording polls are only tested. So are
+the choice of the next trains and of wordings, the order of pages, where rows break, ordinary
+notices, sign-in, and surviving crashes. slow/largest.sh runs a station that's at every limit.
+
+Who may change each table, and the quotas, are checked on every change.
