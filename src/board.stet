@@ -46,6 +46,10 @@ spec fn has_entry(pages: [Page], setup: Setup, entry: Entry) -> Bool {
   }
 }
 
+spec fn ends_with_one_of(page: Page, entries: [Entry]) -> Bool {
+  any entry in entries { page.topic.ends_at == entry.gone_at }
+}
+
 spec fn is_narrow(entry: Entry, grid: Grid) -> Bool {
   all_within(entry.ja, grid.columns) and all_within(entry.en, grid.columns)
 }
@@ -53,6 +57,10 @@ spec fn is_narrow(entry: Entry, grid: Grid) -> Bool {
 pub fn train_pages(setup: Setup, trains: [Departure]) -> List<Page> {
   claim every page in result {
     page.topic.kind is :departures and fits(page.rows, setup.grid())
+  }
+
+  claim every page in result {
+    any train in trains { page.topic.ends_at == train.gone_at() }
   }
 
   claim every train in trains {
@@ -83,11 +91,13 @@ fn entry_pages(setup: Setup, entries: [Entry]) -> List<Page> {
     page.topic.kind is :departures and fits(page.rows, setup.grid())
   }
 
+  claim every page in result { ends_with_one_of(page, entries) }
   claim every entry in entries { has_entry(result, setup, entry) }
 
   var pages = List<Page>(), start = 0
   while start < entries.size {
     invariant 0 <= start <= entries.size
+    invariant every page in pages { ends_with_one_of(page, entries) }
     invariant every entry in entries[..start] { has_entry(pages, setup, entry) }
 
     var end = start + 1
@@ -114,6 +124,7 @@ fn group_pages(grid: Grid, group: [Entry], language: Language) -> List<Page> {
   proved require every entry in group { is_narrow(entry, grid) }
   proved require group.size == 1 or share_a_page(group, grid)
   claim every page in result { page.topic.kind is :departures and fits(page.rows, grid) }
+  claim every page in result { ends_with_one_of(page, group) }
   claim every entry in group {
     has_train(result, language, entry.rows(language), grid, entry.gone_at)
   }
@@ -121,6 +132,7 @@ fn group_pages(grid: Grid, group: [Entry], language: Language) -> List<Page> {
   ends_at = group.map(entry => entry.gone_at).min()
   rows = group.flat_map(entry => copy entry.rows(language))
   prove every entry in group { ends_at is some(end) and end <= entry.gone_at }
+  prove group.size == 0 or any entry in group { ends_at == entry.gone_at }
   prove rows.size == group.sum(entry => entry.rows(language).size)
   prove if group.size == 1 { rows == group[0].rows(language) } else { rows.size <= grid.rows }
   prove every entry in group {

@@ -51,20 +51,49 @@ spec fn says_the_same(texts: [Text], rows: [Row]) -> Bool {
   texts.size == rows.size and every i in 0..rows.size { texts[i].chars.remaining() == rows[i] }
 }
 
+// Without contact, a page lasts for three minutes, or an urgent one for 30 and a whole cycle. It
+// expires sooner only if what it says ends sooner.
+spec fn expires_on_time(sent: TimedPage, page: Page, now: Moment, cycle_length: Duration) -> Bool {
+  limit = now + if page.topic.kind is :urgent { cycle_length + 30m } else { 3m }
+  sent.expires_at == if page.topic.ends_at is some(end) and end < limit { end } else { limit }
+}
+
+spec fn is_sent_as(page: Page, sent: TimedPage, grid: Grid) -> Bool {
+  sent.kind == page.topic.kind
+    and sent.language == page.topic.language
+    and sent.seconds >= 5
+    and says_the_same(sent.rows, page.rows)
+    and texts_fit(sent.rows, grid)
+    and texts_fit(sent.fallback, grid)
+    and sent.fallback.size > 0
+}
+
+// Whether the cycle is just these pages, in their order, each with its fallback and its expiry.
+pub spec fn delivers(cycle: Cycle, pages: [Page], grid: Grid, now: Moment) -> Bool {
+  cycle.issued_at == now
+    and cycle.cycle_seconds == cycle.pages.sum(sent => sent.seconds)
+    and cycle.pages.size == pages.size
+    and every i, sent in cycle.pages {
+      is_sent_as(pages[i], sent, grid)
+        and expires_on_time(sent, pages[i], now, 1s * cycle.cycle_seconds)
+    }
+}
+
+// Whether no page has expired yet, and the display is told to poll again by the time that one does.
+pub spec fn is_fresh(cycle: Cycle) -> Bool {
+  cycle.issued_at < cycle.next_poll_at <= cycle.issued_at + 15s
+    and every sent in cycle.pages { cycle.next_poll_at <= sent.expires_at }
+}
+
+// A Moment stops at its upper limit, some 18,000 years from now, so nothing can expire after that.
+pub spec fn is_before_end_of_time(now: Moment) -> Bool { now < now + 1s }
+
 // `showing` is the version that the display says it has.
 pub fn issue(grid: Grid, pages: [Page], showing: Version?, now: Moment) -> Cycle {
   proved require every page in pages { fits(page.rows, grid) }
-  claim result.pages.size == pages.size
-  claim every i, sent in result.pages {
-    says_the_same(sent.rows, pages[i].rows)
-      and (if pages[i].topic.ends_at is some(end) { sent.expires_at <= end })
-  }
-
-  claim every sent in result.pages {
-    texts_fit(sent.rows, grid)
-      and texts_fit(sent.fallback, grid)
-      and sent.fallback.size > 0
-      and (sent.kind is :urgent or sent.expires_at <= now + 3m)
+  claim delivers(result, pages, grid, now)
+  claim if is_before_end_of_time(now) and every page in pages { page.is_true_at(now) } {
+    is_fresh(result)
   }
 
   cycle_seconds = pages.sum(page => page.seconds())
@@ -87,12 +116,8 @@ pub fn issue(grid: Grid, pages: [Page], showing: Version?, now: Moment) -> Cycle
 
 fn time_page(grid: Grid, page: Page, now: Moment, cycle_length: Duration) -> TimedPage {
   proved require fits(page.rows, grid)
-  claim says_the_same(result.rows, page.rows)
-  claim texts_fit(result.rows, grid)
-    and texts_fit(result.fallback, grid)
-    and result.fallback.size > 0
-  claim if page.topic.ends_at is some(end) { result.expires_at <= end }
-  claim result.kind is :urgent or result.expires_at <= now + 3m
+  claim is_sent_as(page, result, grid) and result.seconds == page.seconds()
+  claim expires_on_time(result, page, now, cycle_length)
 
   // However long the cycle is, an urgent page gets its turn before its lease runs out.
   lease = if page.topic.kind is :urgent { cycle_length + urgent_lease } else { ordinary_lease }

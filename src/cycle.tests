@@ -48,3 +48,13 @@ test "a display polls to confirm a new version, when a page ends, and otherwise 
   expect cycle_at(at("18:01"), trains, [], first.version).next_poll_at == at("18:01") + 15s
   expect cycle_at(at("18:06") - 4s, trains, [], first.version).next_poll_at == at("18:06")
 }
+
+test "a page is sent until the instant that it ends, and never once it has" {
+  (trains, notices) =
+    ([train("18:05", "1")], [notice_of(earthquake(), urgent: true, ends_at: at("18:06"))])
+
+  last = cycle_at(at("18:06") - 1us, trains, notices)
+  expect last.pages.map(page => page.kind) == [:urgent, :urgent, :departures, :departures]
+  expect last.pages.all(page => page.expires_at == at("18:06"))
+  expect cycle_at(at("18:06"), trains, notices).pages.all(page => page.kind is :no_departures)
+}

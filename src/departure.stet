@@ -52,9 +52,15 @@ pub fn Departure.concerns(self, platform: Str) -> Bool {
 pub fn Departure.expected(self) -> Moment { @details.time + 1m * @details.delay_minutes }
 
 // The 10:05 is shown until 10:06.
-pub fn Departure.gone_at(self) -> Moment { @expected() + 1m }
+pub fn Departure.gone_at(self) -> Moment {
+  claim result.micros() == @details.time.micros() + (@details.delay_minutes + 1) * 60_000_000
+
+  @expected() + 1m
+}
 
 pub fn Departure.is_upcoming(self, now: Moment) -> Bool {
+  claim result == (@details.time - now <= 3h and now < @gone_at())
+
   @details.time - lookahead <= now < @gone_at()
 }
 

@@ -22,5 +22,7 @@ pub data Details is Json {
 pub data Notice { details: Details }
 
 pub fn Notice.is_in_force(self, now: Moment) -> Bool {
+  claim result == not (@details.ends_at is some(end) and end <= now)
+
   if @details.ends_at is some(end) { now < end } else { true }
 }

@@ -10,6 +10,10 @@ pub data Topic { kind: Kind, language: Language, ends_at: Moment? }
 
 pub data Page { topic: Topic, rows: List<Row> }
 
+pub spec fn Page.is_true_at(self, now: Moment) -> Bool {
+  if @topic.ends_at is some(end) { now < end } else { true }
+}
+
 pub spec fn ink_of_pages(pages: [Page]) -> [Char] { pages.flat_map(page => ink_of_rows(page.rows)) }
 
 // Deals the rows out to as many pages as they need.

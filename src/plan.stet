@@ -13,12 +13,15 @@ const no_departures = Bilingual {
   en: Wording { long: "No departures in the next 3 hours", short: "No trains" },
 }
 
+spec fn is_from(page: Page, notice: Notice) -> Bool {
+  page.topic.kind == (if notice.details.urgent { :urgent } else { :notice })
+    and page.topic.ends_at == notice.details.ends_at
+}
+
 // Whether these pages say the whole of one of the notice's wordings in that language.
 spec fn spell_out(pages: [Page], notice: Notice, language: Language) -> Bool {
   written = if language is :ja { notice.details.text.ja } else { notice.details.text.en }
-  (every page in pages {
-    page.topic.language == language and page.topic.ends_at == notice.details.ends_at
-  })
+  (every page in pages { is_from(page, notice) and page.topic.language == language })
     and (ink_of_pages(pages) == ink(written.long.chars.remaining())
       or ink_of_pages(pages) == ink(written.short.chars.remaining()))
 }
@@ -53,6 +56,7 @@ pub fn plan(
   now: Moment,
 ) -> List<Page> {
   claim every page in result { fits(page.rows, setup.grid()) }
+  claim every page in result { page.is_true_at(now) }
 
   // Every urgent notice appears in both languages, whatever the display's own are.
   claim every notice in notices {
@@ -98,6 +102,10 @@ pub fn plan(
 
 fn urgent_pages(setup: Setup, notices: [Notice]) -> List<Page> {
   claim every page in result { fits(page.rows, setup.grid()) }
+  claim every page in result {
+    any notice in notices { is_from(page, notice) }
+  }
+
   claim every notice in notices {
     has_notice(result, notice, :ja) and has_notice(result, notice, :en)
   }
@@ -113,7 +121,10 @@ fn urgent_pages(setup: Setup, notices: [Notice]) -> List<Page> {
 }
 
 fn add_notice(edit pages: List<Page>, setup: Setup, notice: Notice, language: Language) {
-  claim every page in pages { (old pages).has(page) or fits(page.rows, setup.grid()) }
+  claim every page in pages {
+    (old pages).has(page) or (fits(page.rows, setup.grid()) and is_from(page, notice))
+  }
+
   claim has_notice(pages, notice, language)
   claim every earlier: Notice {
     every said: Language {
@@ -128,7 +139,7 @@ fn add_notice(edit pages: List<Page>, setup: Setup, notice: Notice, language: La
 }
 
 fn in_own_languages(setup: Setup, notice: Notice) -> List<Page> {
-  claim every page in result { fits(page.rows, setup.grid()) }
+  claim every page in result { fits(page.rows, setup.grid()) and is_from(page, notice) }
 
   setup.languages.flat_map(language => notice_pages(setup, notice, language))
 }
@@ -147,7 +158,11 @@ fn notice_pages(setup: Setup, notice: Notice, language: Language) -> List<Page> 
 }
 
 fn empty_board(setup: Setup) -> List<Page> {
-  claim every page in result { fits(page.rows, setup.grid()) }
+  claim every page in result {
+    fits(page.rows, setup.grid())
+      and page.topic.kind is :no_departures
+      and page.topic.ends_at is none
+  }
 
   setup.languages.flat_map(language => {
     topic = Topic { kind: :no_departures, language, ends_at: none }
