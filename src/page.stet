@@ -14,6 +14,13 @@ pub spec fn Page.is_true_at(self, now: Moment) -> Bool {
   if @topic.ends_at is some(end) { now < end } else { true }
 }
 
+pub spec fn urgent_among(pages: [Page]) -> [Page] {
+  pages.filter(page => page.topic.kind is :urgent)
+}
+
+// Whether the cycle begins with all of its urgent pages.
+pub spec fn urgent_come_first(pages: [Page]) -> Bool { urgent_among(pages).is_prefix_of(pages) }
+
 pub spec fn ink_of_pages(pages: [Page]) -> [Char] { pages.flat_map(page => ink_of_rows(page.rows)) }
 
 // Deals the rows out to as many pages as they need.

@@ -4,8 +4,8 @@ import ./cells { fits, ink }
 import ./departure { Departure }
 import ./display { Setup }
 import ./notice { Notice }
-import ./page { Page, Topic, ink_of_pages, message_pages }
-import ./relevance { is_meant_for, is_or_was_here, pick_trains }
+import ./page { Page, Topic, ink_of_pages, message_pages, urgent_among, urgent_come_first }
+import ./relevance { is_meant_for, is_or_was_here, leaves_from_here, pick_trains }
 import ./wording { Bilingual, Language, Wording }
 
 const no_departures = Bilingual {
@@ -65,6 +65,16 @@ pub fn plan(
     }
   }
 
+  // The urgent pages come first and depend on nothing but the urgent notices, so that a display
+  // which keeps its place reaches each of them whatever else changes.
+  claim urgent_come_first(result)
+  claim urgent_among(result) == urgent_pages(setup, urgent_notices(station, setup, notices, now))
+
+  // Nobody is told that there are no trains while one is due here.
+  claim if any train in trains { train.is_upcoming(now) and leaves_from_here(setup, train) } {
+    every page in result { page.topic.kind is not :no_departures }
+  }
+
   // A platform change appears on the old platforms and on the new one.
   claim every train in trains {
     if train.has_moved() and train.is_upcoming(now) and is_or_was_here(setup, train) {
@@ -81,15 +91,16 @@ pub fn plan(
     }
   }
 
-  current =
-    notices.filter(notice => notice.is_in_force(now) and is_meant_for(notice, station, setup))
-  urgent = urgent_pages(setup, current.filter(notice => notice.details.urgent))
+  urgent = urgent_pages(setup, urgent_notices(station, setup, notices, now))
   picked = pick_trains(setup, trains, now)
   board = if picked.is_empty() { empty_board(setup) } else { train_pages(setup, picked) }
-  others = current
-    .filter(notice => not notice.details.urgent)
+  others = notices
+    .filter(notice => not notice.details.urgent and applies(notice, station, setup, now))
     .flat_map(notice => in_own_languages(setup, notice))
   proof more_pages_keep_notices(urgent, board)
+  prove urgent_among(urgent) == urgent
+  prove urgent_among(board) == []
+  prove urgent_among(others) == []
   pages = urgent + board + others
   prove every train in picked {
     every language in setup.languages {
@@ -98,6 +109,14 @@ pub fn plan(
   }
 
   pages
+}
+
+fn applies(notice: Notice, station: Str, setup: Setup, now: Moment) -> Bool {
+  notice.is_in_force(now) and is_meant_for(notice, station, setup)
+}
+
+fn urgent_notices(station: Str, setup: Setup, notices: [Notice], now: Moment) -> List<Notice> {
+  notices.filter(notice => notice.details.urgent and applies(notice, station, setup, now))
 }
 
 fn urgent_pages(setup: Setup, notices: [Notice]) -> List<Page> {

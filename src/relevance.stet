@@ -4,10 +4,13 @@ import ./display { Setup }
 import ./notice { Notice }
 import ./station { Platform }
 
+pub spec fn leaves_from_here(setup: Setup, train: Departure) -> Bool {
+  setup.platforms.is_empty() or setup.platforms.has(train.details.platform)
+}
+
 // Whether the train is to leave from one of the display's platforms, or was once.
 pub spec fn is_or_was_here(setup: Setup, train: Departure) -> Bool {
-  setup.platforms.is_empty()
-    or setup.platforms.has(train.details.platform)
+  leaves_from_here(setup, train)
     or any former in train.former_platforms { setup.platforms.has(former) }
 }
 
@@ -32,14 +35,25 @@ pub fn pick_trains(setup: Setup, trains: [Departure], now: Moment) -> List<Depar
     }
   }
 
-  claim every train in result { trains.has(train) and now < train.gone_at() }
+  claim every train in result {
+    trains.has(train) and train.is_upcoming(now) and is_or_was_here(setup, train)
+  }
+
+  claim if any train in trains { train.is_upcoming(now) and leaves_from_here(setup, train) } {
+    result.size > 0
+  }
 
   wanted = max(setup.rows, 2)
   candidates =
     trains.filter(train => may_matter(setup, train, now)).sorted_by(train => train.expected())
 
   var picked = List<Departure>(), running = 0, cancelled = 0
-  for train in candidates {
+  for at, train in candidates {
+    invariant picked.size > 0
+      or (running == 0
+        and cancelled == 0
+        and every earlier in candidates[..at] { not leaves_from_here(setup, earlier) })
+
     var is_next = running < wanted and serves(setup, train.details.platform)
     if is_next and train.details.cancelled {
       is_next = cancelled < wanted
