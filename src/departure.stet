@@ -69,6 +69,15 @@ pub fn Departure.forgotten_at(self) -> Moment { @gone_at() + 24h }
 
 // The timetabled time in Japan, as in 09:05.
 pub fn Departure.clock_time(self) -> Text {
+  // The last nine hours of the year 9999 are in the year 10000 in Japan, which `time` can't read.
+  claim if @details.time.ms() + 9 * 3_600_000 <= time.max_millis {
+    minutes = @details.time.ms().floor_div(60_000) + 9 * 60
+    result
+      == zero_padded(minutes.floor_div(60).floor_mod(24), 2)
+        + ":"
+        + zero_padded(minutes.floor_mod(60), 2)
+  }
+
   local = time.time_of_day(@details.time + japan_offset)
   "{local.hour.zero_pad(2)}:{local.minute.zero_pad(2)}"
 }

@@ -19,6 +19,51 @@ const headings: List<(Length?, Length)> = [
 // One choice of wording.
 data Words { time: [Char], service: [Char], destination: [Char], remarks: [Char] }
 
+// Whether the remarks begin with just these words, so that Plat.12 doesn't pass for Plat.1.
+spec fn begins_with(remarks: [Char], words: [Char]) -> Bool {
+  words == remarks or (words + [' ']).is_prefix_of(remarks)
+}
+
+spec fn chars(text: Str) -> [Char] { text.chars.remaining() }
+
+spec fn says_moved_to(remarks: [Char], platform: [Char], language: Language) -> Bool {
+  match language {
+    :ja => begins_with(remarks, platform + chars("番線に変更"))
+      or begins_with(remarks, chars("→") + platform + chars("番線"))
+    :en => begins_with(remarks, chars("Changed to platform ") + platform)
+      or begins_with(remarks, chars("Now Plat.") + platform)
+  }
+}
+
+// Whether the remarks say that the train is cancelled if it is, or else where it has moved to.
+spec fn gives_the_news(remarks: [Char], train: Departure, language: Language) -> Bool {
+  if train.details.cancelled {
+    remarks == chars(if language is :ja { "運休" } else { "Cancelled" })
+  } else {
+    train.former_platforms.is_empty()
+      or says_moved_to(remarks, chars(train.details.platform), language)
+  }
+}
+
+// Whether the rows have all of the train's remarks, and those give its news.
+pub spec fn shows_news(rows: [Row], train: Departure, language: Language) -> Bool {
+  any remarks: Row {
+    gives_the_news(remarks, train, language) and shows(rows, remarks)
+  }
+}
+
+// Whether the rows have the train's time, and the whole of its long or short destination.
+pub spec fn shows_heading(rows: [Row], train: Departure, language: Language) -> Bool {
+  written = if language is :ja {
+    train.details.destination.ja
+  } else {
+    train.details.destination.en
+  }
+
+  shows(rows, chars(train.clock_time()))
+    and (shows(rows, chars(written.long)) or shows(rows, chars(written.short)))
+}
+
 // Whether a page can hold the train's time and destination. Nothing is stored that fails this.
 pub fn can_show(grid: Grid, train: Departure, language: Language) -> Bool {
   time = train.clock_time().char_list()
@@ -35,11 +80,10 @@ pub fn lay_out(
 ) -> List<Row> {
   claim all_within(result, grid.columns)
   claim if can_show(grid, train, language) {
-    shows(first_page(result, grid), train.clock_time().char_list()) and any length: Length {
-      shows(first_page(result, grid), destination_name(train, language, length))
-    }
+    shows_heading(first_page(result, grid), train, language)
   }
 
+  claim shows_news(result, train, language)
   claim any length: Length {
     shows(result, remarks_on(train, language, length, names_platform))
   }
@@ -152,6 +196,8 @@ fn service_name(train: Departure, language: Language, length: Length?) -> Row {
 
 // A platform change is worded to read correctly on the old platform and on the new one.
 fn remarks_on(train: Departure, language: Language, length: Length, names_platform: Bool) -> Row {
+  claim gives_the_news(result, train, language)
+
   if train.details.cancelled { return cancellation(language).char_list() }
 
   platform = if train.has_moved() {
