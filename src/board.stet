@@ -2,7 +2,7 @@
 import ./cells { Grid, Row, all_within, first_page, fits }
 import ./departure { Departure }
 import ./display { Setup }
-import ./page { Page, Topic, paginate }
+import ./page { Page, Topic, paginate, rows_of_pages }
 import ./train_rows
 import ./wording { Language }
 
@@ -11,8 +11,32 @@ pub fn rows_of(setup: Setup, train: Departure, language: Language) -> List<Row> 
   train_rows.lay_out(setup.grid(), train, language, names_platform: setup.platforms.size != 1)
 }
 
-// Whether the pages have all of a train's rows, and its first page of them together, on a page that
-// ends by the time that the train has gone.
+// Whether a run of pages has a train's rows in their order, with no other train's in between. They
+// are together on one page, or else have the pages to themselves and start on the first.
+spec fn carries(run: [Page], rows: [Row], grid: Grid) -> Bool {
+  (run.size == 1 and has_together(run[0].rows, rows))
+    or (run.size > 0 and rows_of_pages(run) == rows and run[0].rows == first_page(rows, grid))
+}
+
+spec fn has_together(whole: [Row], part: [Row]) -> Bool {
+  any at in 0..=whole.size - part.size { whole[at..at + part.size] == part }
+}
+
+spec fn is_run_for(
+  run: [Page],
+  language: Language,
+  rows: [Row],
+  grid: Grid,
+  gone_at: Moment,
+) -> Bool {
+  carries(run, rows, grid) and every page in run {
+    page.topic.kind is :departures
+      and page.topic.language == language
+      and (page.topic.ends_at is some(end) and end <= gone_at)
+  }
+}
+
+// Whether consecutive pages carry a train's rows, and all end by the time that it has gone.
 pub spec fn has_train(
   pages: [Page],
   language: Language,
@@ -20,14 +44,48 @@ pub spec fn has_train(
   grid: Grid,
   gone_at: Moment,
 ) -> Bool {
-  (every row in rows {
-    any page in pages { page.topic.language == language and page.rows.has(row) }
-  })
-    and (rows.size == 0 or any page in pages {
-      page.topic.language == language
-        and (page.topic.ends_at is some(end) and end <= gone_at)
-        and every row in first_page(rows, grid) { page.rows.has(row) }
-    })
+  rows.size == 0 or any end in 0..=pages.size {
+    any start in 0..=end { is_run_for(pages[start..end], language, rows, grid, gone_at) }
+  }
+}
+
+proof fn train_in_run(
+  pages: [Page],
+  start: Int,
+  end: Int,
+  language: Language,
+  rows: [Row],
+  grid: Grid,
+  gone_at: Moment,
+) {
+  require 0 <= start <= end <= pages.size
+  require is_run_for(pages[start..end], language, rows, grid, gone_at)
+  claim has_train(pages, language, rows, grid, gone_at)
+}
+
+pub proof fn more_pages_keep_train(
+  before: [Page],
+  pages: [Page],
+  after: [Page],
+  language: Language,
+  rows: [Row],
+  grid: Grid,
+  gone_at: Moment,
+) {
+  require has_train(pages, language, rows, grid, gone_at)
+  claim has_train(before + pages + after, language, rows, grid, gone_at)
+
+  all = before + pages + after
+  prove every end in 0..=pages.size {
+    every start in 0..=end {
+      if is_run_for(pages[start..end], language, rows, grid, gone_at) {
+        has_train(all, language, rows, grid, gone_at)
+      }
+    }
+  } by {
+    prove all[before.size + start..before.size + end] == pages[start..end]
+    train_in_run(all, before.size + start, before.size + end, language, rows, grid, gone_at)
+  }
 }
 
 // A train's rows in each language. They're empty in one that the display doesn't use.
@@ -43,6 +101,33 @@ fn Entry.rows(self, language: Language) -> [Row] {
 spec fn has_entry(pages: [Page], setup: Setup, entry: Entry) -> Bool {
   every language in setup.languages {
     has_train(pages, language, entry.rows(language), setup.grid(), entry.gone_at)
+  }
+}
+
+proof fn more_pages_keep_entries(
+  before: [Page],
+  pages: [Page],
+  after: [Page],
+  setup: Setup,
+  entries: [Entry],
+) {
+  require every entry in entries { has_entry(pages, setup, entry) }
+  claim every entry in entries { has_entry(before + pages + after, setup, entry) }
+
+  prove every entry in entries {
+    every language in setup.languages {
+      has_train(before + pages + after, language, entry.rows(language), setup.grid(), entry.gone_at)
+    }
+  } by {
+    more_pages_keep_train(
+      before,
+      pages,
+      after,
+      language,
+      entry.rows(language),
+      setup.grid(),
+      entry.gone_at,
+    )
   }
 }
 
@@ -108,7 +193,10 @@ fn entry_pages(setup: Setup, entries: [Entry]) -> List<Page> {
     }
 
     group = entries[start..end]
-    pages.append(setup.languages.flat_map(language => group_pages(setup.grid(), group, language)))
+    added = in_each_language(setup, group)
+    proof more_pages_keep_entries([], pages, added, setup, entries[..start])
+    proof more_pages_keep_entries(pages, added, [], setup, group)
+    pages.append(added)
     start = end
   }
 
@@ -117,6 +205,43 @@ fn entry_pages(setup: Setup, entries: [Entry]) -> List<Page> {
 
 fn share_a_page(group: [Entry], grid: Grid) -> Bool {
   group.sum(entry => entry.ja.size) <= grid.rows and group.sum(entry => entry.en.size) <= grid.rows
+}
+
+fn in_each_language(setup: Setup, group: [Entry]) -> List<Page> {
+  proved require every entry in group { is_narrow(entry, setup.grid()) }
+  proved require group.size == 1 or share_a_page(group, setup.grid())
+  claim every page in result {
+    page.topic.kind is :departures
+      and fits(page.rows, setup.grid())
+      and ends_with_one_of(page, group)
+  }
+
+  claim every entry in group { has_entry(result, setup, entry) }
+
+  first = group_pages(setup.grid(), group, setup.languages[0])
+  second = group_pages(setup.grid(), group, setup.languages.get(1) else return first)
+  prove every entry in group { has_entry(first + second, setup, entry) } by {
+    more_pages_keep_train(
+      [],
+      first,
+      second,
+      setup.languages[0],
+      entry.rows(setup.languages[0]),
+      setup.grid(),
+      entry.gone_at,
+    )
+    more_pages_keep_train(
+      first,
+      second,
+      [],
+      setup.languages[1],
+      entry.rows(setup.languages[1]),
+      setup.grid(),
+      entry.gone_at,
+    )
+  }
+
+  first + second
 }
 
 // That's one page, unless the group is a single train whose remarks need more.
@@ -135,13 +260,31 @@ fn group_pages(grid: Grid, group: [Entry], language: Language) -> List<Page> {
   prove group.size == 0 or any entry in group { ends_at == entry.gone_at }
   prove rows.size == group.sum(entry => entry.rows(language).size)
   prove if group.size == 1 { rows == group[0].rows(language) } else { rows.size <= grid.rows }
-  prove every entry in group {
-    every row in entry.rows(language) { rows.has(row) }
+  prove every at, entry in group { has_together(rows, entry.rows(language)) } by {
+    together_in_group(group, at, language)
   }
 
+  pages = paginate(grid, Topic { kind: :departures, language, ends_at }, rows)
   prove every entry in group {
-    every row in first_page(entry.rows(language), grid) { first_page(rows, grid).has(row) }
+    if entry.rows(language).size > 0 {
+      has_train(pages, language, entry.rows(language), grid, entry.gone_at)
+    }
+  } by {
+    prove carries(pages, entry.rows(language), grid)
+    train_in_run(pages, 0, pages.size, language, entry.rows(language), grid, entry.gone_at)
   }
 
-  paginate(grid, Topic { kind: :departures, language, ends_at }, rows)
+  pages
+}
+
+proof fn together_in_group(group: [Entry], at: Int, language: Language) {
+  require 0 <= at < group.size
+  claim has_together(group.flat_map(entry => entry.rows(language)), group[at].rows(language))
+
+  before = group[..at].flat_map(entry => entry.rows(language))
+  after = group[at + 1..].flat_map(entry => entry.rows(language))
+  rows = group[at].rows(language)
+  prove group == group[..at] + [group[at]] + group[at + 1..]
+  prove group.flat_map(entry => entry.rows(language)) == before + rows + after
+  prove (before + rows + after)[before.size..before.size + rows.size] == rows
 }

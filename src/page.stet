@@ -21,6 +21,8 @@ pub spec fn urgent_among(pages: [Page]) -> [Page] {
 // Whether the cycle begins with all of its urgent pages.
 pub spec fn urgent_come_first(pages: [Page]) -> Bool { urgent_among(pages).is_prefix_of(pages) }
 
+pub spec fn rows_of_pages(pages: [Page]) -> [Row] { pages.flat_map(page => page.rows) }
+
 pub spec fn ink_of_pages(pages: [Page]) -> [Char] { pages.flat_map(page => ink_of_rows(page.rows)) }
 
 // Deals the rows out to as many pages as they need.
@@ -28,14 +30,14 @@ pub fn paginate(grid: Grid, topic: Topic, rows: [Row]) -> List<Page> {
   proved require all_within(rows, grid.columns)
   claim every page in result { page.topic == topic and fits(page.rows, grid) }
   claim ink_of_pages(result) == ink_of_rows(rows)
-  claim every row in rows {
-    any page in result { page.rows.has(row) }
-  }
-
+  claim rows_of_pages(result) == rows
+  claim if 0 < rows.size <= grid.rows { result.size == 1 }
   claim if rows.size > 0 { result.size > 0 and result[0].rows == first_page(rows, grid) }
 
   var pages = List<Page>(), start = 0
   while start < rows.size {
+    invariant start <= rows.size and rows_of_pages(pages) == rows[..start]
+    invariant if start > 0 and rows.size <= grid.rows { pages.size == 1 and start == rows.size }
     invariant if start == 0 {
       pages.size == 0
     } else {

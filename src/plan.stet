@@ -1,5 +1,5 @@
 // Plans one display's cycle: urgent notices, then trains, then the other notices.
-import ./board { has_train, rows_of, train_pages }
+import ./board { has_train, more_pages_keep_train, rows_of, train_pages }
 import ./cells { fits, ink }
 import ./departure { Departure }
 import ./display { Setup }
@@ -101,14 +101,29 @@ pub fn plan(
   prove urgent_among(urgent) == urgent
   prove urgent_among(board) == []
   prove urgent_among(others) == []
-  pages = urgent + board + others
   prove every train in picked {
     every language in setup.languages {
-      has_train(pages, language, rows_of(setup, train, language), setup.grid(), train.gone_at())
+      has_train(
+        urgent + board + others,
+        language,
+        rows_of(setup, train, language),
+        setup.grid(),
+        train.gone_at(),
+      )
     }
+  } by {
+    more_pages_keep_train(
+      urgent,
+      board,
+      others,
+      language,
+      rows_of(setup, train, language),
+      setup.grid(),
+      train.gone_at(),
+    )
   }
 
-  pages
+  urgent + board + others
 }
 
 fn applies(notice: Notice, station: Str, setup: Setup, now: Moment) -> Bool {
