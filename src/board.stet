@@ -3,12 +3,33 @@ import ./cells { Grid, Row, all_within, first_page, fits }
 import ./departure { Departure }
 import ./display { Setup }
 import ./page { Page, Topic, paginate, rows_of_pages }
-import ./train_rows
+import ./train_rows { shows_heading, shows_news }
 import ./wording { Language }
 
 // A train as one display shows it.
 pub fn rows_of(setup: Setup, train: Departure, language: Language) -> List<Row> {
+  claim reads_right(result, setup, train, language)
+
   train_rows.lay_out(setup.grid(), train, language, names_platform: setup.platforms.size != 1)
+}
+
+// Whether the rows say where the train has moved to or that it's cancelled, and have its time and
+// destination on their first page, provided that the display has room for those.
+spec fn reads_right(rows: [Row], setup: Setup, train: Departure, language: Language) -> Bool {
+  shows_news(rows, train, language)
+    and if setup.has_room_for(train) and setup.languages.has(language) {
+      shows_heading(first_page(rows, setup.grid()), train, language)
+    }
+}
+
+// Whether a passenger can read all about the train, in each of the display's languages.
+pub spec fn announces(pages: [Page], setup: Setup, train: Departure) -> Bool {
+  every language in setup.languages {
+    any rows: List<Row> {
+      has_train(pages, language, rows, setup.grid(), train.gone_at())
+        and reads_right(rows, setup, train, language)
+    }
+  }
 }
 
 // Whether a run of pages has a train's rows in their order, with no other train's in between. They

@@ -27,6 +27,10 @@ pub fn Setup.can_show(self, train: Departure) -> Bool {
   @languages.all(language => train_rows.can_show(@grid(), train, language))
 }
 
+pub spec fn Setup.has_room_for(self, train: Departure) -> Bool {
+  @can_show(train) returns _ and @can_show(train)
+}
+
 // Every display is checked against every train at its station, and not just those at its own
 // platforms, so that a platform change is never refused for lack of room.
 pub fn Setup.check_room_for(self, train: Departure) {

@@ -1,5 +1,5 @@
 // Plans one display's cycle: urgent notices, then trains, then the other notices.
-import ./board { has_train, more_pages_keep_train, rows_of, train_pages }
+import ./board { announces, has_train, more_pages_keep_train, rows_of, train_pages }
 import ./cells { fits, ink }
 import ./departure { Departure }
 import ./display { Setup }
@@ -26,7 +26,7 @@ spec fn spell_out(pages: [Page], notice: Notice, language: Language) -> Bool {
       or ink_of_pages(pages) == ink(written.short.chars.remaining()))
 }
 
-spec fn has_notice(pages: [Page], notice: Notice, language: Language) -> Bool {
+pub spec fn has_notice(pages: [Page], notice: Notice, language: Language) -> Bool {
   any end in 0..=pages.size {
     any start in 0..=end { spell_out(pages[start..end], notice, language) }
   }
@@ -78,18 +78,12 @@ pub fn plan(
   // A platform change appears on the old platforms and on the new one.
   claim every train in trains {
     if train.has_moved() and train.is_upcoming(now) and is_or_was_here(setup, train) {
-      every language in setup.languages {
-        has_train(result, language, rows_of(setup, train, language), setup.grid(), train.gone_at())
-      }
+      announces(result, setup, train)
     }
   }
 
   // Every other train that's picked appears too.
-  claim every train in pick_trains(setup, trains, now) {
-    every language in setup.languages {
-      has_train(result, language, rows_of(setup, train, language), setup.grid(), train.gone_at())
-    }
-  }
+  claim every train in pick_trains(setup, trains, now) { announces(result, setup, train) }
 
   urgent = urgent_pages(setup, urgent_notices(station, setup, notices, now))
   picked = pick_trains(setup, trains, now)

@@ -3,15 +3,16 @@ import error
 import server/saved_state { Tx }
 import server/store
 import ./access
+import ./board { announces }
 import ./cells { fits }
 import ./contact { Contact }
-import ./cycle { Cycle, Version }
+import ./cycle { Cycle, Version, delivers, is_before_end_of_time, is_fresh }
 import ./departure { Departure }
 import ./display { Display, Setup }
 import ./notice { Notice }
-import ./page { Page }
-import ./plan
-import ./relevance
+import ./page { Page, urgent_come_first }
+import ./plan { has_notice }
+import ./relevance { is_meant_for, is_or_was_here, leaves_from_here, pick_trains }
 import ./station { Platform, Station }
 
 // A station's id, and then the row's own.
@@ -30,6 +31,8 @@ pub data NoticeIndexes { station: store.Index<Text>, urgent_at: store.Index<Text
 
 pub NoticeIndexes is store.Indexes<Text, Notice> {
   fn add_keys(edit self, _id: Text, notice: Notice) {
+    claim every place in notice.details.places { @station.has(place.station) }
+
     for place in notice.details.places {
       @station.add(place.station)
       if notice.details.urgent { @urgent_at.add(place.station) }
@@ -59,20 +62,109 @@ pub State is store.Tables
 
 pub const database = saved_state.Database<State>.new()
 
-// What a display should be showing now.
-pub fn State.pages_for(self, station: Str, setup: Setup, now: Moment) -> List<Page> {
-  claim every page in result { fits(page.rows, setup.grid()) }
+// The station's trains that are upcoming, and are or were to leave from the display's platforms.
+fn State.trains_for(self, station: Str, setup: Setup, now: Moment) -> List<Departure> {
+  claim every key: Key {
+    if @departures.row(key) is some(train)
+        and key.0 == station
+        and train.is_upcoming(now)
+        and is_or_was_here(setup, train) {
+      result.has(train)
+    }
+  }
+
+  claim every train in result {
+    any key: Key { key.0 == station and @departures.row(key) == train }
+  }
 
   var trains = List<Departure>()
   for row in @departures.all().under(station) {
+    invariant every key: Key {
+      if @departures.row(key) is some(train)
+          and key.0 == station
+          and train.is_upcoming(now)
+          and is_or_was_here(setup, train) {
+        _rest.rows_left().has(key) or trains.has(train)
+      }
+    }
+
+    invariant every train in trains {
+      any key: Key { key.0 == station and @departures.row(key) == train }
+    }
+
     if relevance.may_matter(setup, row.value(), now) { trains.push(row.value()) }
   }
 
-  newest_first = @notices.all_with_key(it => it.station, station).reversed().values()
-  plan.plan(station, setup, trains, newest_first, now)
+  trains
+}
+
+// The notices that name the station, newest first.
+fn State.notices_at(self, station: Str) -> List<Notice> {
+  claim every id: Text {
+    if @notices.row(id) is some(notice)
+        and any place in notice.details.places { place.station == station } {
+      result.has(notice)
+    }
+  }
+
+  claim every notice in result {
+    any id: Text { @notices.row(id) == notice }
+  }
+
+  @notices.all_with_key(it => it.station, station).reversed().values()
+}
+
+// What a display should be showing now.
+pub fn State.pages_for(self, station: Str, setup: Setup, now: Moment) -> List<Page> {
+  claim every page in result { fits(page.rows, setup.grid()) and page.is_true_at(now) }
+  claim urgent_come_first(result)
+
+  // Every stored urgent notice appears in both languages.
+  claim every id: Text {
+    if @notices.row(id) is some(notice)
+        and notice.details.urgent
+        and notice.is_in_force(now)
+        and is_meant_for(notice, station, setup) {
+      has_notice(result, notice, :ja) and has_notice(result, notice, :en)
+    }
+  }
+
+  // Every stored platform change appears on the old platforms and on the new one.
+  claim every id: Text {
+    if @departures.row((station, id)) is some(train)
+        and train.has_moved()
+        and train.is_upcoming(now)
+        and is_or_was_here(setup, train) {
+      announces(result, setup, train)
+    }
+  }
+
+  // Nobody is told that there are no trains while a stored one is due here.
+  claim every id: Text {
+    if @departures.row((station, id)) is some(train)
+        and train.is_upcoming(now)
+        and leaves_from_here(setup, train) {
+      every page in result { page.topic.kind is not :no_departures }
+    }
+  }
+
+  // Every other train that's picked appears too.
+  claim every train in pick_trains(setup, @trains_for(station, setup, now), now) {
+    announces(result, setup, train)
+  }
+
+  plan.plan(station, setup, @trains_for(station, setup, now), @notices_at(station), now)
 }
 
 pub fn State.cycle_for(self, key: Key, showing: Version?, now: Moment) -> Cycle {
+  claim if @displays.row(key) is some(display) {
+    succeeds and delivers(result, @pages_for(key.0, display.setup, now), display.setup.grid(), now)
+  } else {
+    fails
+  }
+
+  claim if succeeds and is_before_end_of_time(now) { is_fresh(result) }
+
   setup = error.found(@displays.get(key)).setup
   cycle.issue(setup.grid(), @pages_for(key.0, setup, now), showing, now)
 }
