@@ -34,9 +34,18 @@ pub spec fn Setup.has_room_for(self, train: Departure) -> Bool {
 // Every display is checked against every train at its station, and not just those at its own
 // platforms, so that a platform change is never refused for lack of room.
 pub fn Setup.check_room_for(self, train: Departure) {
+  claim succeeds == @has_room_for(train)
+
   error.check(
     @can_show(train),
     "A page of {@columns} by {@rows} cells can't hold a train's time and short destination.",
     code: "destination_too_long",
   )
+}
+
+// Moving, delaying or cancelling a train that a display has room for leaves room for it.
+pub proof fn news_needs_no_room(setup: Setup, train: Departure, amended: Departure) {
+  require amended.details.time == train.details.time
+  require amended.details.destination == train.details.destination
+  claim setup.can_show(amended) == setup.can_show(train)
 }

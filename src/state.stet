@@ -169,6 +169,59 @@ pub fn State.cycle_for(self, key: Key, showing: Version?, now: Moment) -> Cycle 
   cycle.issue(setup.grid(), @pages_for(key.0, setup, now), showing, now)
 }
 
+// Whether each display has room for the time and destination of each train at its station.
+pub spec fn State.has_room_for_trains(self) -> Bool {
+  every display_key: Key {
+    every train_key: Key {
+      if display_key.0 == train_key.0
+          and @displays.row(display_key) is some(display)
+          and @departures.row(train_key) is some(train) {
+        display.setup.has_room_for(train)
+      }
+    }
+  }
+}
+
+pub proof fn new_state_has_room() { claim State {}.has_room_for_trains() }
+
+// Refuses a train just if one of the station's displays would cut it short.
+pub fn State.check_displays_hold(self, station: Str, train: Departure) {
+  claim succeeds == every key: Key {
+    if key.0 == station and @displays.row(key) is some(display) {
+      display.setup.has_room_for(train)
+    }
+  }
+
+  for row in @displays.all().under(station) {
+    invariant every key: Key {
+      if key.0 == station and @displays.row(key) is some(display) {
+        _rest.rows_left().has(key) or display.setup.has_room_for(train)
+      }
+    }
+
+    prove row.key().0 == station and @displays.row(row.key()) == row.value()
+    row.value().setup.check_room_for(train)
+  }
+}
+
+// Refuses a display just if it would cut one of the station's trains short.
+pub fn State.check_trains_fit(self, station: Str, setup: Setup) {
+  claim succeeds == every key: Key {
+    if key.0 == station and @departures.row(key) is some(train) { setup.has_room_for(train) }
+  }
+
+  for row in @departures.all().under(station) {
+    invariant every key: Key {
+      if key.0 == station and @departures.row(key) is some(train) {
+        _rest.rows_left().has(key) or setup.has_room_for(train)
+      }
+    }
+
+    prove row.key().0 == station and @departures.row(row.key()) == row.value()
+    setup.check_room_for(row.value())
+  }
+}
+
 pub fn State.has_platforms(self, station: Str, platforms: [Platform]) -> Bool {
   @stations.get(station) is some(found) and platforms.all(platform => found.platforms.has(platform))
 }
@@ -273,6 +326,11 @@ pub State is saved_state.Stored {
       notices_within_quota,
       message: "A station has too many notices of that kind.",
     )
+
+    // This one is proved and not run, since the routes have just compared the same rows.
+    if not tx.skips_proof {
+      proved require if before.has_room_for_trains() { after.has_room_for_trains() }
+    }
   }
 }
 

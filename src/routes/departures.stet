@@ -85,5 +85,5 @@ fn delete(by: Dispatcher, request: Request, station: Str, id: Str) -> Response {
 
 fn check_departure(state: State, station: Str, departure: Departure) {
   state.check_platforms(station, [departure.details.platform])
-  for row in state.displays.all().under(station) { row.value().setup.check_room_for(departure) }
+  state.check_displays_hold(station, departure)
 }

@@ -23,7 +23,7 @@ fn put(by: Admin, request: Request, station: Str, id: Slug, setup: Setup) -> Res
   database.write(request, by.caller, (state, _) => {
     _ = error.found(state.stations.get(station))
     state.check_platforms(station, setup.platforms)
-    for row in state.departures.all().under(station) { setup.check_room_for(row.value()) }
+    state.check_trains_fit(station, setup)
 
     existed = state.displays.update((station, id), display => { display.setup = setup })
     if not existed { state.displays.insert((station, id), Display { setup }) }
