@@ -1,5 +1,6 @@
 // What's known of what a display shows.
-import ./cycle { Version, poll_interval }
+import ./cycle { poll_interval }
+import ./version { Version }
 
 // A display's latest poll. Its reply may have been lost, so the display has one of two versions:
 // the one that it said it was `showing`, or the one that it was `sent`.

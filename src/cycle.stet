@@ -1,9 +1,8 @@
 // What a display is sent: its pages, when each expires, and what to do without contact.
-import codec
 import json { Json }
-import sha256
 import ./cells { Grid, Row, cells_in, fits }
-import ./page { Kind, Page, fallback }
+import ./page { Kind, Page, fallback, urgent_among }
+import ./version { Content, Version }
 import ./wording { Language }
 
 pub const poll_interval = 15s
@@ -12,9 +11,6 @@ pub const poll_interval = 15s
 // whatever it warns of may be what cut the line.
 const ordinary_lease = 3m
 const urgent_lease = 30m
-
-// A hash of what some pages say. It stays the same when just their expiry is renewed.
-pub type Version = Text where it.size == 32, "must be a cycle's version"
 
 pub data TimedPage is Json {
   kind: Kind,
@@ -92,13 +88,15 @@ pub spec fn is_before_end_of_time(now: Moment) -> Bool { now < now + 1s }
 pub fn issue(grid: Grid, pages: [Page], showing: Version?, now: Moment) -> Cycle {
   proved require every page in pages { fits(page.rows, grid) }
   claim delivers(result, pages, grid, now)
+  claim result.version == Content { grid, pages }.version()
+  claim result.urgent_version == Content { grid, pages: urgent_among(pages) }.version()
   claim if is_before_end_of_time(now) and every page in pages { page.is_true_at(now) } {
     is_fresh(result)
   }
 
   cycle_seconds = pages.sum(page => page.seconds())
   timed = pages.map(page => time_page(grid, page, now, 1s * cycle_seconds))
-  version = version_of(grid, pages)
+  version = Content { grid, pages }.version()
 
   // A display with a new version reports back at once, so that staff know that it arrived.
   var next_poll_at = now + if showing == version { poll_interval } else { 1s }
@@ -106,7 +104,10 @@ pub fn issue(grid: Grid, pages: [Page], showing: Version?, now: Moment) -> Cycle
 
   Cycle {
     version,
-    urgent_version: version_of(grid, pages.filter(page => page.topic.kind is :urgent)),
+    urgent_version: Content {
+      grid,
+      pages: pages.filter(page => page.topic.kind is :urgent),
+    }.version(),
     issued_at: now,
     next_poll_at,
     cycle_seconds,
@@ -144,17 +145,4 @@ fn to_text(row: Row) -> Text {
   spec read_back = text.char_list()
   prove read_back.map(c => Int(u32(c))) == row.map(c => Int(u32(c)))
   text
-}
-
-// The grid counts too, since the fallbacks depend on it.
-pub fn version_of(grid: Grid, pages: [Page]) -> Version {
-  var hash = sha256.Sha256.new()
-  hash.add("{grid}")
-  for page in pages {
-    // No row has a line break in it, so these can't be confused.
-    hash.add("\n{page.topic} {page.rows.size}")
-    for row in page.rows { hash.add("\n{to_text(row)}") }
-  }
-
-  codec.hex(hash.digest()[..16])
 }

@@ -124,11 +124,26 @@ fn applies(notice: Notice, station: Str, setup: Setup, now: Moment) -> Bool {
   notice.is_in_force(now) and is_meant_for(notice, station, setup)
 }
 
-fn urgent_notices(station: Str, setup: Setup, notices: [Notice], now: Moment) -> List<Notice> {
+pub fn urgent_notices(station: Str, setup: Setup, notices: [Notice], now: Moment) -> List<Notice> {
   notices.filter(notice => notice.details.urgent and applies(notice, station, setup, now))
 }
 
-fn urgent_pages(setup: Setup, notices: [Notice]) -> List<Page> {
+pub proof fn same_urgent_notices(
+  station: Str,
+  setup: Setup,
+  notices: [Notice],
+  now: Moment,
+  later: Moment,
+) {
+  require every notice in notices {
+    if notice.details.urgent { notice.is_in_force(later) == notice.is_in_force(now) }
+  }
+
+  claim urgent_notices(station, setup, notices, later)
+    == urgent_notices(station, setup, notices, now)
+}
+
+pub fn urgent_pages(setup: Setup, notices: [Notice]) -> List<Page> {
   claim every page in result { fits(page.rows, setup.grid()) }
   claim every page in result {
     any notice in notices { is_from(page, notice) }

@@ -1,10 +1,11 @@
 // Helpers for the tests that run the real server on a simulated network, disk and clock.
 import json
 import server/scenarios { TestClient, as_user }
-import ./cycle { Cycle, Version }
+import ./cycle { Cycle }
 import ./departure { Departure }
 import ./main
 import ./notice { Notice }
+import ./version { Version }
 
 const tokens: List<Text> = [
   "ADMIN_TOKENS=aki:aki-0123456789abcdef",

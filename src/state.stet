@@ -6,14 +6,15 @@ import ./access
 import ./board { announces }
 import ./cells { fits }
 import ./contact { Contact }
-import ./cycle { Cycle, Version, delivers, is_before_end_of_time, is_fresh }
+import ./cycle { Cycle, delivers, is_before_end_of_time, is_fresh }
 import ./departure { Departure }
 import ./display { Display, Setup }
 import ./notice { Notice }
-import ./page { Page, urgent_come_first }
-import ./plan { has_notice }
+import ./page { Page, urgent_among, urgent_come_first }
+import ./plan { has_notice, urgent_notices, urgent_pages }
 import ./relevance { is_meant_for, is_or_was_here, leaves_from_here, pick_trains }
 import ./station { Platform, Station }
+import ./version { Content, Version }
 
 // A station's id, and then the row's own.
 pub type Key = (Text, Text)
@@ -118,6 +119,8 @@ fn State.notices_at(self, station: Str) -> List<Notice> {
 pub fn State.pages_for(self, station: Str, setup: Setup, now: Moment) -> List<Page> {
   claim every page in result { fits(page.rows, setup.grid()) and page.is_true_at(now) }
   claim urgent_come_first(result)
+  claim urgent_among(result)
+    == urgent_pages(setup, urgent_notices(station, setup, @notices_at(station), now))
 
   // Every stored urgent notice appears in both languages.
   claim every id: Text {
@@ -158,7 +161,11 @@ pub fn State.pages_for(self, station: Str, setup: Setup, now: Moment) -> List<Pa
 
 pub fn State.cycle_for(self, key: Key, showing: Version?, now: Moment) -> Cycle {
   claim if @displays.row(key) is some(display) {
-    succeeds and delivers(result, @pages_for(key.0, display.setup, now), display.setup.grid(), now)
+    (grid, pages) = (display.setup.grid(), @pages_for(key.0, display.setup, now))
+    succeeds
+      and delivers(result, pages, grid, now)
+      and result.version == Content { grid, pages }.version()
+      and result.urgent_version == Content { grid, pages: urgent_among(pages) }.version()
   } else {
     fails
   }
@@ -167,6 +174,34 @@ pub fn State.cycle_for(self, key: Key, showing: Version?, now: Moment) -> Cycle 
 
   setup = error.found(@displays.get(key)).setup
   cycle.issue(setup.grid(), @pages_for(key.0, setup, now), showing, now)
+}
+
+// Trains never change the urgent pages, and nor does time until an urgent notice ends.
+pub proof fn urgent_pages_are_steady(
+  state: State,
+  changed: State,
+  station: Str,
+  setup: Setup,
+  now: Moment,
+  later: Moment,
+) {
+  require identical(changed.notices, state.notices)
+  require every id: Text {
+    if state.notices.row(id) is some(notice) and notice.details.urgent {
+      notice.is_in_force(later) == notice.is_in_force(now)
+    }
+  }
+
+  claim urgent_among(changed.pages_for(station, setup, later))
+    == urgent_among(state.pages_for(station, setup, now))
+
+  notices = state.notices_at(station)
+  prove identical(changed.notices_at(station), notices)
+  prove every notice in notices {
+    if notice.details.urgent { notice.is_in_force(later) == notice.is_in_force(now) }
+  }
+
+  plan.same_urgent_notices(station, setup, notices, now, later)
 }
 
 // Whether each display has room for the time and destination of each train at its station.

@@ -6,9 +6,10 @@ import server/http { Request }
 import server/verbs { Verbs }
 import /src/access { Staff }
 import /src/contact { Status }
-import /src/cycle { Cycle, Version }
+import /src/cycle { Cycle }
 import /src/display { Setup }
 import /src/state { database, Key, State }
+import /src/version { Content, Version }
 import ./paging { Limit, Listing }
 
 pub fn add_routes(edit router: http.Router<Text>) {
@@ -55,8 +56,22 @@ fn list(_: Staff, request: Request, search: Search) -> Listing<Report> {
 }
 
 fn report_on(state: State, key: Key, setup: Setup, now: Moment) -> Report {
+  // Current means that the display lately said it had, and was sent, what a poll would get now.
+  claim if result.status is :current and state.displays.row(key)?.setup == setup {
+    state.contacts.row(key) is some(latest)
+      and latest.polled_at - 1m <= now <= latest.polled_at + 1m
+      and latest.showing == latest.sent
+      and latest.sent == state.cycle_for(key, latest.showing, now).version
+  }
+
+  // A display that was sent anything else is reported, however long it has been silent.
+  claim if state.displays.row(key)?.setup == setup and state.contacts.row(key) is some(latest) {
+    latest.sent == state.cycle_for(key, latest.showing, now).version or result.status is :superseded
+  }
+
   (station, id) = key
-  should_show = cycle.version_of(setup.grid(), state.pages_for(station, setup, now))
+  should_show =
+    Content { grid: setup.grid(), pages: state.pages_for(station, setup, now) }.version()
   latest = state.contacts.get(key)
   Report {
     station,

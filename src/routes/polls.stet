@@ -4,8 +4,8 @@ import server/http { Request, Response, SignedIn }
 import server/verbs { Verbs }
 import /src/access
 import /src/contact { Contact }
-import /src/cycle { Version }
 import /src/state { database }
+import /src/version { Version }
 
 pub fn add_routes(edit router: http.Router<Text>) {
   router.with(http.Options { caller_kinds: ["display"] }, group => group.write("POST /poll", poll))
