@@ -32,6 +32,16 @@ pub spec fn announces(pages: [Page], setup: Setup, train: Departure) -> Bool {
   }
 }
 
+// Whether each row of the page is one of these trains', and the page ends by the time that one has
+// gone.
+pub spec fn lists_only(page: Page, setup: Setup, trains: [Departure]) -> Bool {
+  every row in page.rows {
+    any train in trains {
+      rows_of(setup, train, page.topic.language).has(row) and page.ends_by(train.gone_at())
+    }
+  }
+}
+
 // Whether a run of pages has a train's rows in their order, with no other train's in between. They
 // are together on one page, or else have the pages to themselves and start on the first.
 spec fn carries(run: [Page], rows: [Row], grid: Grid) -> Bool {
@@ -51,9 +61,7 @@ spec fn is_run_for(
   gone_at: Moment,
 ) -> Bool {
   carries(run, rows, grid) and every page in run {
-    page.topic.kind is :departures
-      and page.topic.language == language
-      and (page.topic.ends_at is some(end) and end <= gone_at)
+    page.topic.kind is :departures and page.topic.language == language and page.ends_by(gone_at)
   }
 }
 
@@ -152,8 +160,13 @@ proof fn more_pages_keep_entries(
   }
 }
 
-spec fn ends_with_one_of(page: Page, entries: [Entry]) -> Bool {
-  any entry in entries { page.topic.ends_at == entry.gone_at }
+// Whether the page has only these entries' rows, and ends with the first of those that it shows.
+spec fn is_made_of(page: Page, entries: [Entry]) -> Bool {
+  (any entry in entries { page.topic.ends_at == entry.gone_at }) and every row in page.rows {
+    any entry in entries {
+      entry.rows(page.topic.language).has(row) and page.ends_by(entry.gone_at)
+    }
+  }
 }
 
 spec fn is_narrow(entry: Entry, grid: Grid) -> Bool {
@@ -168,6 +181,8 @@ pub fn train_pages(setup: Setup, trains: [Departure]) -> List<Page> {
   claim every page in result {
     any train in trains { page.topic.ends_at == train.gone_at() }
   }
+
+  claim every page in result { lists_only(page, setup, trains) }
 
   claim every train in trains {
     every language in setup.languages {
@@ -184,6 +199,10 @@ fn entry_for(setup: Setup, train: Departure) -> Entry {
     result.rows(language) == rows_of(setup, train, language)
   }
 
+  claim every language: Language {
+    setup.languages.has(language) or result.rows(language).is_empty()
+  }
+
   Entry {
     ja: if setup.languages.has(:ja) { rows_of(setup, train, :ja) } else { [] },
     en: if setup.languages.has(:en) { rows_of(setup, train, :en) } else { [] },
@@ -197,13 +216,13 @@ fn entry_pages(setup: Setup, entries: [Entry]) -> List<Page> {
     page.topic.kind is :departures and fits(page.rows, setup.grid())
   }
 
-  claim every page in result { ends_with_one_of(page, entries) }
+  claim every page in result { is_made_of(page, entries) }
   claim every entry in entries { has_entry(result, setup, entry) }
 
   var pages = List<Page>(), start = 0
   while start < entries.size {
     invariant 0 <= start <= entries.size
-    invariant every page in pages { ends_with_one_of(page, entries) }
+    invariant every page in pages { is_made_of(page, entries) }
     invariant every entry in entries[..start] { has_entry(pages, setup, entry) }
 
     var end = start + 1
@@ -232,9 +251,7 @@ fn in_each_language(setup: Setup, group: [Entry]) -> List<Page> {
   proved require every entry in group { is_narrow(entry, setup.grid()) }
   proved require group.size == 1 or share_a_page(group, setup.grid())
   claim every page in result {
-    page.topic.kind is :departures
-      and fits(page.rows, setup.grid())
-      and ends_with_one_of(page, group)
+    page.topic.kind is :departures and fits(page.rows, setup.grid()) and is_made_of(page, group)
   }
 
   claim every entry in group { has_entry(result, setup, entry) }
@@ -270,7 +287,7 @@ fn group_pages(grid: Grid, group: [Entry], language: Language) -> List<Page> {
   proved require every entry in group { is_narrow(entry, grid) }
   proved require group.size == 1 or share_a_page(group, grid)
   claim every page in result { page.topic.kind is :departures and fits(page.rows, grid) }
-  claim every page in result { ends_with_one_of(page, group) }
+  claim every page in result { is_made_of(page, group) }
   claim every entry in group {
     has_train(result, language, entry.rows(language), grid, entry.gone_at)
   }
@@ -283,6 +300,10 @@ fn group_pages(grid: Grid, group: [Entry], language: Language) -> List<Page> {
   prove if group.size == 1 { rows == group[0].rows(language) } else { rows.size <= grid.rows }
   prove every at, entry in group { has_together(rows, entry.rows(language)) } by {
     together_in_group(group, at, language)
+  }
+
+  prove every row in rows {
+    any entry in group { entry.rows(language).has(row) }
   }
 
   pages = paginate(grid, Topic { kind: :departures, language, ends_at }, rows)

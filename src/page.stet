@@ -14,6 +14,10 @@ pub spec fn Page.is_true_at(self, now: Moment) -> Bool {
   if @topic.ends_at is some(end) { now < end } else { true }
 }
 
+pub spec fn Page.ends_by(self, limit: Moment) -> Bool {
+  @topic.ends_at is some(end) and end <= limit
+}
+
 pub spec fn urgent_among(pages: [Page]) -> [Page] {
   pages.filter(page => page.topic.kind is :urgent)
 }
@@ -31,6 +35,10 @@ pub fn paginate(grid: Grid, topic: Topic, rows: [Row]) -> List<Page> {
   claim every page in result { page.topic == topic and fits(page.rows, grid) }
   claim ink_of_pages(result) == ink_of_rows(rows)
   claim rows_of_pages(result) == rows
+  claim every page in result {
+    page.rows.size > 0 and every row in page.rows { rows.has(row) }
+  }
+
   claim if 0 < rows.size <= grid.rows { result.size == 1 }
   claim if rows.size > 0 { result.size > 0 and result[0].rows == first_page(rows, grid) }
 

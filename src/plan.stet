@@ -1,5 +1,5 @@
 // Plans one display's cycle: urgent notices, then trains, then the other notices.
-import ./board { announces, has_train, more_pages_keep_train, rows_of, train_pages }
+import ./board { announces, has_train, lists_only, more_pages_keep_train, rows_of, train_pages }
 import ./cells { fits, ink }
 import ./departure { Departure }
 import ./display { Setup }
@@ -85,12 +85,35 @@ pub fn plan(
   // Every other train that's picked appears too.
   claim every train in pick_trains(setup, trains, now) { announces(result, setup, train) }
 
+  // No other train appears, and no notice that's meant for somewhere else.
+  claim every page in result {
+    match page.topic.kind {
+      :departures => lists_only(page, setup, pick_trains(setup, trains, now))
+      :no_departures => true
+      :urgent | :notice => any notice in notices {
+        is_from(page, notice) and is_meant_for(notice, station, setup)
+      }
+    }
+  }
+
   urgent = urgent_pages(setup, urgent_notices(station, setup, notices, now))
   picked = pick_trains(setup, trains, now)
   board = if picked.is_empty() { empty_board(setup) } else { train_pages(setup, picked) }
   others = notices
     .filter(notice => not notice.details.urgent and applies(notice, station, setup, now))
     .flat_map(notice => in_own_languages(setup, notice))
+  prove every page in urgent {
+    page.topic.kind is :urgent and any notice in notices {
+      is_from(page, notice) and applies(notice, station, setup, now)
+    }
+  }
+
+  prove every page in others {
+    page.topic.kind is :notice and any notice in notices {
+      is_from(page, notice) and applies(notice, station, setup, now)
+    }
+  }
+
   proof more_pages_keep_notices(urgent, board)
   prove urgent_among(urgent) == urgent
   prove urgent_among(board) == []

@@ -3,7 +3,7 @@ import error
 import server/saved_state { Tx }
 import server/store
 import ./access
-import ./board { announces }
+import ./board { announces, lists_only }
 import ./cells { fits }
 import ./contact { Contact }
 import ./cycle { Cycle, delivers, is_before_end_of_time, is_fresh }
@@ -154,6 +154,13 @@ pub fn State.pages_for(self, station: Str, setup: Setup, now: Moment) -> List<Pa
   // Every other train that's picked appears too.
   claim every train in pick_trains(setup, @trains_for(station, setup, now), now) {
     announces(result, setup, train)
+  }
+
+  // No other train appears, and no page outlasts a train that it shows.
+  claim every page in result {
+    if page.topic.kind is :departures {
+      lists_only(page, setup, pick_trains(setup, @trains_for(station, setup, now), now))
+    }
   }
 
   plan.plan(station, setup, @trains_for(station, setup, now), @notices_at(station), now)
