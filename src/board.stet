@@ -113,7 +113,6 @@ pub proof fn more_pages_keep_train(
     }
   } by {
     prove all[before.size + start..before.size + end] == pages[start..end]
-    train_in_run(all, before.size + start, before.size + end, language, rows, grid, gone_at)
   }
 }
 
@@ -221,20 +220,15 @@ fn entry_pages(setup: Setup, entries: [Entry]) -> List<Page> {
 
   var pages = List<Page>(), start = 0
   while start < entries.size {
+    // The trains before `start` have their pages, and adding more pages takes none away.
     invariant 0 <= start <= entries.size
-    invariant every page in pages { is_made_of(page, entries) }
     invariant every entry in entries[..start] { has_entry(pages, setup, entry) }
 
     var end = start + 1
-    while end < entries.size and share_a_page(entries[start..end + 1], setup.grid()) {
-      invariant end == start + 1 or share_a_page(entries[start..end], setup.grid())
-
-      end += 1
-    }
+    while end < entries.size and share_a_page(entries[start..end + 1], setup.grid()) { end += 1 }
 
     group = entries[start..end]
     added = in_each_language(setup, group)
-    proof more_pages_keep_entries([], pages, added, setup, entries[..start])
     proof more_pages_keep_entries(pages, added, [], setup, group)
     pages.append(added)
     start = end
@@ -259,15 +253,6 @@ fn in_each_language(setup: Setup, group: [Entry]) -> List<Page> {
   first = group_pages(setup.grid(), group, setup.languages[0])
   second = group_pages(setup.grid(), group, setup.languages.get(1) else return first)
   prove every entry in group { has_entry(first + second, setup, entry) } by {
-    more_pages_keep_train(
-      [],
-      first,
-      second,
-      setup.languages[0],
-      entry.rows(setup.languages[0]),
-      setup.grid(),
-      entry.gone_at,
-    )
     more_pages_keep_train(
       first,
       second,
@@ -326,7 +311,5 @@ proof fn together_in_group(group: [Entry], at: Int, language: Language) {
   before = group[..at].flat_map(entry => entry.rows(language))
   after = group[at + 1..].flat_map(entry => entry.rows(language))
   rows = group[at].rows(language)
-  prove group == group[..at] + [group[at]] + group[at + 1..]
-  prove group.flat_map(entry => entry.rows(language)) == before + rows + after
   prove (before + rows + after)[before.size..before.size + rows.size] == rows
 }

@@ -44,8 +44,6 @@ pub fn paginate(grid: Grid, topic: Topic, rows: [Row]) -> List<Page> {
 
   var pages = List<Page>(), start = 0
   while start < rows.size {
-    invariant start <= rows.size and rows_of_pages(pages) == rows[..start]
-    invariant if start > 0 and rows.size <= grid.rows { pages.size == 1 and start == rows.size }
     invariant if start == 0 {
       pages.size == 0
     } else {

@@ -202,13 +202,7 @@ pub proof fn urgent_pages_are_steady(
   claim urgent_among(changed.pages_for(station, setup, later))
     == urgent_among(state.pages_for(station, setup, now))
 
-  notices = state.notices_at(station)
-  prove identical(changed.notices_at(station), notices)
-  prove every notice in notices {
-    if notice.details.urgent { notice.is_in_force(later) == notice.is_in_force(now) }
-  }
-
-  plan.same_urgent_notices(station, setup, notices, now, later)
+  plan.same_urgent_notices(station, setup, state.notices_at(station), now, later)
 }
 
 // Whether each display has room for the time and destination of each train at its station.
