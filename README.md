@@ -81,27 +81,46 @@ A poll's reply has a `version`, an `urgent_version`, `issued_at`, `next_poll_at`
    page's `expires_at` show its `fallback` in its place.
 
 ## What's proved, and what's tested
-Proved for every input:
+Proved for every input, from the stored rows to the cycle that's worked out for a poll:
 - No row or fallback in a cycle is wider than the display, and no page is taller. Kana and kanji
   count as two cells.
-- Each train that's picked has its time and the whole of its long or short destination on one page,
-  in each of the display's languages, provided that a page can hold the short one. Refusing the
-  trains and displays for which it can't is only tested.
-- An upcoming train that has moved is in the cycle, with its remarks, on its new platform and on
-  every old one, and no route makes a train forget a platform. The remarks' words, such as "Now
-  Plat.2", and the time's digits are only tested.
-- Every urgent notice that's in force for a display is in its cycle in both languages, with the
-  whole of one wording in each.
-- Every page has a fallback. The page with a train's time and destination expires by the time that
-  the train has gone, and an urgent notice's pages by its end. Any page that isn't urgent expires
-  within three minutes.
-- A display is reported as current only if it polled within a minute of now, and both the version that
-  it reported and the one that it was sent are the version that it should show.
+- Each train that's picked has its time in Japan and the whole of its long or short destination on
+  one page, in each of the display's languages. No route or job can store a train and a display at
+  one station if the display has no room for that. Moving, delaying or cancelling needs no more room.
+- A stored train that has moved is in the cycle on its new platform and on every old one, from three
+  hours before its time until it has gone. Its remarks name the new platform, or say that it's
+  cancelled. No route makes a train forget a platform.
+- A train's rows are together and in order on one page, or else have consecutive pages to themselves.
+  A page of trains has nothing but the rows of upcoming trains that are or were on the display's
+  platforms. A display isn't told that there are no departures while one is upcoming there.
+- Every stored urgent notice that's in force for a display is in its cycle in both languages, with
+  the whole of one wording in each. Urgent pages come first. Trains never change them, and nor does
+  time until an urgent notice ends.
+- Each page is sent with its own kind, language and rows, a fallback, and at least five seconds.
+  It expires after three minutes, or 30 and a cycle if it's urgent, or sooner when one of its trains
+  has gone or its notice ends. None has expired when it's issued, or does before `next_poll_at`.
+- Two cycles have the same `version` just if their pages and the display's size are the same, and
+  the same `urgent_version` just if their urgent pages and that size are. A page here is its rows,
+  kind, language and end. This takes as given that SHA-256's first 128 bits don't collide.
+- A display is reported as current only if its recorded poll is within a minute of now, and both the
+  version that it reported and the one that it was sent are the one that a poll would get now. If it
+  was sent another, it's reported as superseded.
 
-"Whole" leaves out spaces, which are dropped where a row breaks. The proofs take a station's trains
-and notices as given. Looking those up, telling when a train is upcoming or gone and when a notice is
-in force, writing the JSON, hashing pages into versions and recording polls are only tested. So are
-the choice of the next trains and of wordings, the order of pages, where rows break, ordinary
-notices, sign-in, and surviving crashes. slow/largest.sh runs a station that's at every limit.
+Where the proofs stop:
+- "Whole" leaves out spaces, which are dropped where a row breaks. Times are before the year 10000.
+- They take the store's word for its tables and indexes, and say nothing of a call that panics or
+  runs out of time or memory.
+- That stored trains fit stored displays is proved of each change, and old rows aren't looked at
+  again. A later version that wraps less tightly would have to check them.
+- The urgent promise also needs a display to keep its place, as described above.
 
-Who may change each table, and the quotas, are checked on every change.
+Only tested:
+- The handlers, which store what was asked, send the cycle as JSON and record the poll.
+  src/railway.tests compares them with a plain model on generated days, with lost replies and power cuts.
+- The choice of the next trains and of wordings, where rows break, and that a page which could hold
+  a destination isn't judged too small for it.
+- The words for a delay or for an unchanged platform, the fallbacks' words, ordinary notices, and the
+  order of pages beyond urgent ones coming first.
+- Sign-in, races and surviving crashes. slow/largest.sh runs a station that's at every limit.
+
+Who may change each table, and the quotas, are checked at run time on every change.
