@@ -1,5 +1,6 @@
 // These tests break each rule in `State.rules` on purpose. The routes never do, so nothing else
 // would notice if a rule were weakened or removed.
+import tasks
 import ./access { admin_role, dispatcher_role, staff_role }
 import ./display { Setup }
 import ./samples { at, earthquake, moved, notice_of, train }
@@ -75,4 +76,32 @@ test "only a display says what it shows" {
   latest = Contact { polled_at: at("18:00"), showing: none, sent: "0".repeat(32) }
   expect (who == "display:ueno/east")
     == is_allowed(admin_role, state => state.contacts.put(("ueno", "east"), latest), who: who)
+}
+
+//// What a display's pages cost
+
+// As many notices as ueno may have, each of them also for this many stations and platforms.
+fn state_with_wide_notices(stations: Int, platforms: Int) -> State {
+  var state = State {}, wide = notice_of(earthquake(), urgent: true)
+  named: station.Platforms = List.filled_by(platforms, i => "{i}")
+  elsewhere = List.filled_by(stations, i => notice.Place { station: "s{i}", platforms: named })
+  wide.details.places = wide.details.places + elsewhere
+  for i in 0..40 {
+    wide.details.urgent = i < 20
+    state.notices.put("{i}", wide)
+  }
+
+  state
+}
+
+fn pages_within_a_megabyte(state: State) -> List<Page> {
+  setup = Setup { platforms: ["1"], columns: 24, rows: 2 }
+  tasks.isolated(
+    limits: tasks.Limits { memory: 1 << 20 },
+    () => state.pages_for("ueno", setup, at("18:00")),
+  )
+}
+
+test "notices for a whole line don't make a poll costly" {
+  expect pages_within_a_megabyte(state_with_wide_notices(499, 10)).size == 82
 }
