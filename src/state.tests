@@ -105,3 +105,15 @@ fn pages_within_a_megabyte(state: State) -> List<Page> {
 test "notices for a whole line don't make a poll costly" {
   expect pages_within_a_megabyte(state_with_wide_notices(499, 10)).size == 82
 }
+
+type OtherStations = Int where 0 <= it <= 499
+type PlatformCount = Int where 0 <= it <= 100
+
+test "wherever else notices go, a display's pages are the same, and as cheap" (
+  stations: OtherStations,
+  platforms: PlatformCount,
+) {
+  set_time_limit(2m)
+  expect pages_within_a_megabyte(state_with_wide_notices(stations, platforms))
+    == pages_within_a_megabyte(state_with_wide_notices(0, 0))
+}
