@@ -14,7 +14,7 @@ pub type Places = List<Place>
 // All that a dispatcher may set.
 pub data Details is Json {
   urgent: Bool,
-  places: Places,
+  places: Frozen<Places>,  // Every poll copies its notices, and this can be 50,000 platforms.
   text: Bilingual,
   ends_at: Time? = none,  // With none, it stays until it's withdrawn.
 }

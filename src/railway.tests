@@ -211,8 +211,8 @@ fn Railway.take_action(edit self, action: Action, step: Int) {
       platforms: station.Platforms = if track is some(number) { ["{number}"] } else { [] }
       places: notice.Places = [notice.Place { station: stop.name, platforms }]
       ends_at = span.map(length => soon + 1m * length.minutes)
-      path =
-        scenes.announce(notice.Notice { details: notice.Details { urgent, places, text, ends_at } })
+      details = notice.Details { urgent, places: Frozen.of(places), text, ends_at }
+      path = scenes.announce(notice.Notice { details })
       @alerts.push(Alert { path, name, stop, track, urgent, ends_at })
     }
     :withdraw(pick) => {

@@ -70,7 +70,7 @@ pub fn notice_of(
   ends_at: Moment? = none,
 ) -> Notice {
   places: notice.Places = [Place { station: "ueno", platforms }]
-  Notice { details: notice.Details { urgent, places, text, ends_at } }
+  Notice { details: notice.Details { urgent, places: Frozen.of(places), text, ends_at } }
 }
 
 pub fn drawn_rows(rows: [Row]) -> Text { rows.map(row => Text.from_chars(row)).join("|") }

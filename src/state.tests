@@ -85,7 +85,7 @@ fn state_with_wide_notices(stations: Int, platforms: Int) -> State {
   var state = State {}, wide = notice_of(earthquake(), urgent: true)
   named: station.Platforms = List.filled_by(platforms, i => "{i}")
   elsewhere = List.filled_by(stations, i => notice.Place { station: "s{i}", platforms: named })
-  wide.details.places = wide.details.places + elsewhere
+  wide.details.places.edit_value(places => { places = places + elsewhere })
   for i in 0..40 {
     wide.details.urgent = i < 20
     state.notices.put("{i}", wide)

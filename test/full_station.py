@@ -89,13 +89,15 @@ def add_moved_train(number):
 
 
 def add_notice(number):
-    places = [{"station": "tokyo"}] + [{"station": f"s{i}"} for i in range(499)]
+    """It names about as many platforms as a request's body can hold."""
+    elsewhere = [{"station": f"s{i}", "platforms": PLATFORMS[:75]} for i in range(499)]
+    places = [{"station": "tokyo"}] + elsewhere
     call("POST", "/notices", {"urgent": number < 20, "places": places, "text": LONGEST}, 201)
 
 
 def fill():
     call("PUT", STATION, {"platforms": PLATFORMS}, 201)
-    in_parallel(lambda i: call("PUT", f"/stations/s{i}", {"platforms": ["1"]}, 201), range(499))
+    in_parallel(lambda i: call("PUT", f"/stations/s{i}", {"platforms": PLATFORMS}, 201), range(499))
     displays = in_parallel(add_display, range(500))
     in_parallel(add_moved_train, range(TRAINS))
     in_parallel(add_notice, range(40))
