@@ -52,6 +52,11 @@ pub spec fn fits(rows: [Row], grid: Grid) -> Bool {
   rows.size <= grid.rows and all_within(rows, grid.columns)
 }
 
+// A row that runs on to the next may leave one cell empty, if a wide character comes next.
+pub spec fn has_cells_for(grid: Grid, chars: [Char]) -> Bool {
+  cells_in(chars) <= grid.rows * grid.columns - (grid.rows - 1)
+}
+
 pub spec fn first_page(rows: [Row], grid: Grid) -> [Row] { rows[..min(grid.rows, rows.size)] }
 
 pub fn width(chars: [Char]) -> Int {

@@ -1,6 +1,7 @@
 // Fits one train into a display's rows, in the fullest wording that there's room for.
 import ./cells {
-  Grid, Row, all_within, first_page, ink, ink_of_rows, shown_between, shows, width, wrap,
+  Grid, Row, all_within, first_page, has_cells_for, ink, ink_of_rows, shown_between, shows, width,
+  wrap,
 }
 import ./departure { Departure }
 import ./wording { Language, Length }
@@ -66,6 +67,14 @@ pub spec fn shows_heading(rows: [Row], train: Departure, language: Language) -> 
 
 // Whether a page can hold the train's time and destination. Nothing is stored that fails this.
 pub fn can_show(grid: Grid, train: Departure, language: Language) -> Bool {
+  // No train is refused if the page has cells enough for it.
+  claim if has_cells_for(
+    grid,
+    chars(train.clock_time()) + [' '] + chars(train.details.destination.of(language).short),
+  ) {
+    result
+  }
+
   time = train.clock_time().char_list()
   bare_heading(grid, time, destination_name(train, language, :short)).size <= grid.rows
 }
