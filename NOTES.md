@@ -8,8 +8,9 @@
 - **May a cycle be any length?** It may here, since no notice or platform change is dropped. With
   40 moved trains, a display of two rows takes four minutes or more to go round.
 - **What if even the short destination is too long for a display?** It's wrapped over the rows of
-  one page. If a page can't hold it, the departure is refused when it's entered, or the display when
-  it's registered. Every display at the station counts, so that a platform change is never refused.
+  one page, in the middle of a word if it must be. If a page can't hold it, the departure is refused
+  when it's entered, or the display when it's registered. Every display at the station counts, so
+  that a platform change is never refused.
 - **Is a display current if its polls arrive but every reply is lost?** It is here, for as long as
   its pages stay the same. After three minutes it's showing their fallbacks, which aren't superseded,
   but staff can't tell. That would take a poll that says when the display last had a reply.

@@ -87,6 +87,8 @@ Proved for every input, from the stored rows to the cycle that's worked out for 
 - Each train that's picked has its time in Japan and the whole of its long or short destination on
   one page, in each of the display's languages. No route or job can store a train and a display at
   one station if the display has no room for that. Moving, delaying or cancelling needs no more room.
+- A page is never judged too small if it has the cells for the time, a space and the short
+  destination, with one to spare on each row but the last.
 - A stored train that has moved is in the cycle on its new platform and on every old one, from three
   hours before its time until it has gone. Its remarks name the new platform, or say that it's
   cancelled. No route makes a train forget a platform.
@@ -117,8 +119,7 @@ Where the proofs stop:
 Only tested:
 - The handlers, which store what was asked, send the cycle as JSON and record the poll.
   src/railway.tests compares them with a plain model on generated days, with lost replies and power cuts.
-- The choice of the next trains and of wordings, where rows break, and that a page which could hold
-  a destination isn't judged too small for it.
+- The choice of the next trains and of wordings, and where rows break.
 - The words for a delay or for an unchanged platform, the fallbacks' words, ordinary notices, and the
   order of pages beyond urgent ones coming first.
 - Sign-in, races and surviving crashes. slow/largest.sh runs a station that's at every limit.

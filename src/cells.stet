@@ -93,21 +93,60 @@ pub fn wrap(chars: [Char], columns: Columns) -> List<Row> {
   rows
 }
 
+// Breaks text into as few rows as it can, by filling each one even if that splits a word.
+pub fn pack(chars: [Char], grid: Grid) -> List<Row> {
+  claim all_within(result, grid.columns)
+  claim ink_of_rows(result) == ink(chars)
+  claim if has_cells_for(grid, chars) { result.size <= grid.rows }
+
+  var rows = List<Row>(), start = 0
+  while start < chars.size {
+    invariant ink_of_rows(rows) == ink(chars[..start])
+    invariant start == chars.size or rows.size * (grid.columns - 1) <= cells_in(chars[..start])
+    invariant if has_cells_for(grid, chars) { rows.size <= grid.rows }
+
+    if chars[start] == ' ' {
+      start += 1
+      continue
+    }
+
+    end = full_row_end(chars, start, grid.columns)
+    rows.push(copy chars[start..end])
+    start = end
+  }
+
+  rows
+}
+
+// Returns the end of the most characters from `start` on that one row can hold.
+fn full_row_end(chars: [Char], start: Size, columns: Columns) -> Size {
+  require start < chars.size
+  claim start < result <= chars.size and cells_in(chars[start..result]) <= columns
+  claim result == chars.size or cells_in(chars[start..result]) + char_width(chars[result]) > columns
+
+  var end = start + 1, used = char_width(chars[start])
+  while end < chars.size and used + char_width(chars[end]) <= columns {
+    invariant start < end <= chars.size and used == cells_in(chars[start..end]) <= columns
+
+    used += char_width(chars[end])
+    end += 1
+  }
+
+  end
+}
+
 // Returns where the row that begins at `start` ends. That's the last good break that fits, or the
 // last character that does if a word is wider than the row.
 fn row_end(chars: [Char], start: Size, columns: Columns) -> Size {
   require start < chars.size
   claim start < result <= chars.size and cells_in(chars[start..result]) <= columns
 
-  var end = start + 1, used = char_width(chars[start]), best: Size? = none
-  loop {
-    invariant start < end <= chars.size and used == cells_in(chars[start..end]) <= columns
-
-    if is_good_break(chars, end) { best = end }
-    if end == chars.size or used + char_width(chars[end]) > columns { return best else end }
-    used += char_width(chars[end])
-    end += 1
+  full = full_row_end(chars, start, columns)
+  for end in reverse start + 1..full + 1 {
+    if is_good_break(chars, end) { return end }
   }
+
+  full
 }
 
 // Japanese may break between any two characters, but not before a closing mark, a small kana or a

@@ -30,7 +30,11 @@ test wrapped {
 }
 
 test "rows fit, and only spaces are lost" (text: Text, columns: Columns) {
-  rows = wrap(text.char_list(), columns)
-  expect rows.all(row => not row.is_empty() and width(row) <= columns)
-  expect rows.map(row => Text.from_chars(row)).join("").replace(" ", "") == text.replace(" ", "")
+  neat = wrap(text.char_list(), columns)
+  packed = pack(text.char_list(), Grid { columns, rows: 1 })
+  expect packed.size <= neat.size
+  for rows in [neat, packed] {
+    expect rows.all(row => not row.is_empty() and width(row) <= columns)
+    expect rows.map(row => Text.from_chars(row)).join("").replace(" ", "") == text.replace(" ", "")
+  }
 }

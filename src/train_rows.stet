@@ -1,7 +1,7 @@
 // Fits one train into a display's rows, in the fullest wording that there's room for.
 import ./cells {
-  Grid, Row, all_within, first_page, has_cells_for, ink, ink_of_rows, shown_between, shows, width,
-  wrap,
+  Grid, Row, all_within, cells_in, first_page, has_cells_for, ink, ink_of_rows, pack, shown_between,
+  shows, width, wrap,
 }
 import ./departure { Departure }
 import ./wording { Language, Length }
@@ -172,12 +172,19 @@ fn wrapped(grid: Grid, time: [Char], destination: [Char], remarks: [Char]) -> Li
   rows
 }
 
+// A word is split only if the page couldn't hold the heading otherwise.
 fn bare_heading(grid: Grid, time: [Char], destination: [Char]) -> List<Row> {
-  wrap(spaced(time, destination), grid.columns)
+  claim all_within(result, grid.columns) and ink_of_rows(result) == ink(time) + ink(destination)
+  claim if has_cells_for(grid, time + [' '] + destination) { result.size <= grid.rows }
+
+  heading = spaced(time, destination)
+  neat = wrap(heading, grid.columns)
+  if neat.size <= grid.rows { neat } else { pack(heading, grid) }
 }
 
 fn spaced(left: [Char], right: [Char]) -> Row {
   claim ink(result) == ink(left) + ink(right)
+  claim cells_in(result) <= cells_in(left + [' '] + right)
 
   if left.is_empty() or right.is_empty() { left + right } else { left + [' '] + right }
 }
