@@ -28,3 +28,17 @@ test fallback_on {
   10, 1, :urgent, :en     => "Ask staff"
   10, 1, :notice, :ja     => "係員に確認"
 }
+
+fn on_smallest_display(text: Text) -> Text {
+  topic = Topic { kind: :urgent, language: :ja, ends_at: none }
+  wording = Wording { long: text, short: text }
+  drawn(message_pages(Grid { columns: 10, rows: 1 }, topic, wording)).join(" / ")
+}
+
+// A page with half of a number would send people to another platform, or at another time.
+test on_smallest_display {
+  "のりばは１２番線です" => "のりばは / １２番線で / す"
+  "のりば二十三番線へ"   => "のりば / 二十三番線 / へ"
+  "再開１０：３０頃"     => "再開 / １０：３０ / 頃"
+  "Platform#12"          => "Platform# / 12"
+}
