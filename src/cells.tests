@@ -38,3 +38,33 @@ test "rows fit, and only spaces are lost" (text: Text, columns: Columns) {
     expect rows.map(row => Text.from_chars(row)).join("").replace(" ", "") == text.replace(" ", "")
   }
 }
+
+// What may stand beside a number, including marks that a row doesn't like to begin or end with.
+const neighbours = "の線ー。「」）→Pa#/- ".char_list()
+
+const numeral_sets: List<Text> = [
+  "0123456789", "０１２３４５６７８９", "〇一二三四五六七八九十百千万",
+]
+
+fn picked_from(choices: [Char], picks: [u8]) -> Text {
+  Text.from_chars(picks.map(pick => choices[Int(pick) % choices.size]))
+}
+
+type NarrowColumns = Columns where it <= 16
+
+test "a number that a row can hold is never split" (
+  before: List<u8>,
+  digits: (u8, u8, u8, u8),
+  after: List<u8>,
+  columns: NarrowColumns,
+) {
+  for numerals in numeral_sets {
+    for mark in ["", ":", ".", ",", "：", "．", "，"] {
+      number = picked_from(numerals.char_list(), [digits.0, digits.1])
+        + mark
+        + picked_from(numerals.char_list(), [digits.2, digits.3])
+      text = picked_from(neighbours, before) + number + picked_from(neighbours, after)
+      expect wrapped(text, columns).contains(number)
+    }
+  }
+}
