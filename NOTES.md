@@ -39,6 +39,7 @@
 - A train takes one row if any wording fits. Its service's name is shortened first, then its
   destination, and then the name is left out. Remarks that a page can't hold follow on the next.
 - A notice uses its long wording if one page holds it. The short one takes as many pages as it needs.
+- A notice's rows never break inside a number or a time that one row can hold, in any numerals.
 - A notice for some platforms also appears on the station's concourse displays.
 - A page of trains stays up for 6 seconds, and a notice's for a second per 10 cells, and at least 5.
 - Without contact, an urgent page lasts for 30 minutes plus one cycle, or until its notice ends.

@@ -135,8 +135,8 @@ fn full_row_end(chars: [Char], start: Size, columns: Columns) -> Size {
   end
 }
 
-// Returns where the row that begins at `start` ends. That's the last good break that fits, or the
-// last character that does if a word is wider than the row.
+// Returns where the row that begins at `start` ends. That's the last good break that fits. A word
+// that's wider than the row is split as late as it can be, though not inside a number.
 fn row_end(chars: [Char], start: Size, columns: Columns) -> Size {
   require start < chars.size
   claim start < result <= chars.size and cells_in(chars[start..result]) <= columns
@@ -144,6 +144,10 @@ fn row_end(chars: [Char], start: Size, columns: Columns) -> Size {
   full = full_row_end(chars, start, columns)
   for end in reverse start + 1..full + 1 {
     if is_good_break(chars, end) { return end }
+  }
+
+  for end in reverse start + 1..full + 1 {
+    if not is_inside_number(chars, end) { return end }
   }
 
   full
@@ -154,8 +158,8 @@ fn row_end(chars: [Char], start: Size, columns: Columns) -> Size {
 const never_first = "、。，．・：；？！）」』】〕〉》］\u{ff5d}ー～々ぁぃぅぇぉっゃゅょァィゥェォッャュョヶ｡､｣ｰﾞﾟ,.:;!?)".char_list()
 const never_last = "（「『【〔〈《［\u{ff5b}｢(".char_list()
 
-// Whether a row may end just before `at`, without splitting an English word or a number and its
-// unit, as in 3番線.
+// Whether a row may end just before `at`, without splitting an English word or a number, or parting
+// a number from what follows it, as in 3番.
 fn is_good_break(chars: [Char], at: Size) -> Bool {
   require 0 < at <= chars.size
 
@@ -163,6 +167,28 @@ fn is_good_break(chars: [Char], at: Size) -> Bool {
   if last == ' ' { return false }
   next = chars.get(at) else return true
   if next == ' ' or last == '-' { return true }
-  if last.is_digit() or never_first.has(next) or never_last.has(last) { return false }
+  if is_numeral(last) or is_inside_number(chars, at) { return false }
+  if never_first.has(next) or never_last.has(last) { return false }
   last >= '\u{3000}' or next >= '\u{3000}'
 }
+
+const kanji_numerals = "〇一二三四五六七八九十百千万".char_list()
+const separators = ":.,：．，".char_list()
+
+fn is_numeral(c: Char) -> Bool { c is '0'..='9' | '０'..='９' or kanji_numerals.has(c) }
+
+// The rest of a number, at the top of the next page, would read as another platform or time.
+fn is_inside_number(chars: [Char], at: Size) -> Bool {
+  is_in_number(chars, at - 1) and is_in_number(chars, at)
+}
+
+// Whether the character at `at` is a numeral, or separates two, as in 10:30.
+fn is_in_number(chars: [Char], at: Int) -> Bool {
+  if chars.get(at) is some(c) and separators.has(c) {
+    has_numeral(chars, at - 1) and has_numeral(chars, at + 1)
+  } else {
+    has_numeral(chars, at)
+  }
+}
+
+fn has_numeral(chars: [Char], at: Int) -> Bool { chars.get(at) is some(c) and is_numeral(c) }
