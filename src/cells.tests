@@ -9,6 +9,7 @@ test width_of {
   "のぞみ１号"     => 10
   "𠮷田"           => 4
   "→※○×"           => 8
+  "£¢¬·½"          => 10
   "10:05 成田空港" => 14
 }
 
