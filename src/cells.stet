@@ -25,6 +25,9 @@ claim every c: Char {
   }
 }
 
+// No character is free.
+claim every c: Char { char_width(c) >= 1 }
+
 pub spec fn cells_in(chars: [Char]) -> Int { chars.sum(c => char_width(c)) }
 
 // What a passenger can read, which is everything but the spaces.
