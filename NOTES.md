@@ -43,7 +43,7 @@
 - A notice for some platforms also appears on the station's concourse displays.
 - A page of trains stays up for 6 seconds, and a notice's for a second per 10 cells, and at least 5.
 - Without contact, an urgent page lasts for 30 minutes plus one cycle, or until its notice ends.
-- Latin letters and half-width katakana take one cell. All else takes two, including → ※ × and °.
+- ASCII, Latin letters and half-width katakana take one cell. All else takes two, as do → ※ × ° ¥.
 - A wording has up to 300 characters, with no line breaks, invisible characters or combining marks.
 - If the disk fails, polls are answered but not recorded, and within a minute no display is reported
   as current. If it's only slow, polls wait for it.

@@ -83,7 +83,7 @@ A poll's reply has a `version`, an `urgent_version`, `issued_at`, `next_poll_at`
 ## What's proved, and what's tested
 Proved for every input, from the stored rows to the cycle that's worked out for a poll:
 - No row or fallback in a cycle is wider than the display, and no page is taller. Kana and kanji
-  count as two cells.
+  count as two cells, and everything as at least one. Which other characters are wide is only tested.
 - Each train that's picked has its time in Japan and the whole of its long or short destination on
   one page, in each of the display's languages. No route or job can store a train and a display at
   one station if the display has no room for that. Moving, delaying or cancelling needs no more room.
@@ -113,7 +113,8 @@ Where the proofs stop:
 - They take the store's word for its tables and indexes, and say nothing of a call that panics or
   runs out of time or memory.
 - That stored trains fit stored displays is proved of each change, and old rows aren't looked at
-  again. A later version that wraps less tightly would have to check them.
+  again. After an upgrade that counts a character as wider, PUT each display again, which checks
+  them. Until a train that no longer fits is reworded, it runs on to a second page and can't be moved.
 - The urgent promise also needs a display to keep its place, as described above.
 
 Only tested:

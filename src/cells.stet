@@ -12,8 +12,9 @@ pub type Row = List<Char>
 // A character that isn't known to be narrow counts as wide. That includes symbols such as → and ※,
 // which are narrow in a terminal but wide in a Japanese font, so `unicode.char_width` won't do.
 pub table char_width(c: Char) -> Int {
-  '§' or '¨' or '°' or '±' or '´' or '¶' or '×' or '÷' => 2
-  ' '..='\u{24f}'         => 1  // Latin, with the ō of Tōkyō
+  ' '..='~'               => 1
+  '×' or '÷'              => 2
+  'À'..='\u{24f}'         => 1  // Latin letters, with the ō of Tōkyō
   '\u{ff61}'..='\u{ff9f}' => 1  // half-width katakana
   else                    => 2
 }
