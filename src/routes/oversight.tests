@@ -82,6 +82,23 @@ test "a display still gets its pages when the disk fails" {
   })
 }
 
+test "a display that got a notice while the disk was failing isn't current once it's withdrawn" {
+  with_ueno(() => {
+    display = install("one", ["1"])
+    calm = catch_up(display)
+    path = announce(notice_of(earthquake(), urgent: true))
+    set_disk_fault(each(:full, :error))
+    expect poll(display, calm).pages[0].kind is :urgent
+    set_disk_fault(:ok)
+    wait(10s)
+
+    expect dispatcher().delete(path).status() == 204
+    expect first_status() == "superseded"
+    wait(2 * minute)
+    expect first_status() == "superseded"
+  })
+}
+
 test "a poll that races a notice is current only if it got the notice" {
   with_ueno(() => {
     display = install("one", ["1"])
