@@ -109,12 +109,20 @@ pub fn pack(chars: [Char], grid: Grid) -> List<Row> {
     invariant start == chars.size or rows.size * (grid.columns - 1) <= cells_in(chars[..start])
     invariant if has_cells_for(grid, chars) { rows.size <= grid.rows }
 
+    // The last row was too full for the next character, so together they're wider than a row.
+    invariant if rows.size > 0 and start < chars.size {
+      rows.size * (grid.columns - 1) + 2 <= cells_in(chars[..start]) + char_width(chars[start])
+    }
+
     if chars[start] == ' ' {
       start += 1
       continue
     }
 
+    prove cells_in(chars[..start]) + char_width(chars[start]) <= cells_in(chars)
+    prove if has_cells_for(grid, chars) { rows.size < grid.rows }
     end = full_row_end(chars, start, grid.columns)
+    prove cells_in(chars[..end]) == cells_in(chars[..start]) + cells_in(chars[start..end])
     rows.push(copy chars[start..end])
     start = end
   }
