@@ -14,6 +14,9 @@
 - **Is a display current if its polls arrive but every reply is lost?** It is here, for as long as
   its pages stay the same. After three minutes it's showing their fallbacks, which aren't superseded,
   but staff can't tell. That would take a poll that says when the display last had a reply.
+- **May a restart forget a poll that the disk couldn't save?** It does here. Staff then see the poll
+  before it, so a display with a withdrawn notice can be current for up to a minute, and then just
+  out of contact. The other way is to call no display current until it has polled since the start.
 
 ## What must always hold
 1. No row is wider than its display, and no page is taller.
@@ -45,8 +48,8 @@
 - Without contact, an urgent page lasts for 30 minutes plus one cycle, or until its notice ends.
 - ASCII, Latin letters and half-width katakana take one cell. All else takes two, as do → ※ × ° ¥.
 - A wording has up to 300 characters, with no line breaks, invisible characters or combining marks.
-- If the disk fails, polls are answered but not recorded, and within a minute no display is reported
-  as current. If it's only slow, polls wait for it.
+- If the disk fails, polls are answered, and recorded in memory until a restart. Staff are told just
+  what they would be if it worked. If it's only slow, polls wait for it.
 - A platform can't be removed while a departure, a notice or a display names it. Stations stay.
 - A station has at most 100 platforms, 500 displays, 10,000 departures, 20 urgent notices and 20
   others. A notice is for at most 500 stations, and a delay is at most a day.

@@ -14,6 +14,7 @@ import ./routes/oversight
 import ./routes/polls
 import ./routes/stations
 import ./state { database }
+import ./unsaved { Unsaved }
 
 fn add_routes(edit router: http.Router<Text>) {
   stations.add_routes(edit router)
@@ -34,7 +35,7 @@ fn main() {
 
   // Check the settings first, since opening the data may upgrade it, and that can't be undone.
   http_config.validate(host)
-  with saved_state.Store = database.open() {
+  with saved_state.Store = database.open(), Unsaved = unsaved.Polls() {
     cores.each(config.core_count(port), _ => {
       http.serve(
         host,

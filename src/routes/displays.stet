@@ -10,6 +10,7 @@ import /src/access { Admin }
 import /src/display { Display, Setup }
 import /src/state { database }
 import /src/station { Slug }
+import /src/unsaved { Unsaved }
 
 pub fn add_routes(edit router: http.Router<Text>) {
   router.write("PUT /stations/:station/displays/:id", put)
@@ -20,6 +21,9 @@ pub fn add_routes(edit router: http.Router<Text>) {
 data DisplayView is Json { station: Text, id: Text, setup: format.Flat<Setup> }
 
 fn put(by: Admin, request: Request, station: Str, id: Slug, setup: Setup) -> Response {
+  // A removal that was cut off after it was saved may have left an earlier display's poll behind.
+  if not database.state().displays.has((station, id)) { Unsaved.forget((station, id)) }
+
   database.write(request, by.caller, (state, _) => {
     _ = error.found(state.stations.get(station))
     state.check_platforms(station, setup.platforms)
@@ -33,12 +37,15 @@ fn put(by: Admin, request: Request, station: Str, id: Slug, setup: Setup) -> Res
 }
 
 fn delete(by: Admin, request: Request, station: Str, id: Str) -> Response {
-  database.write(request, by.caller, (state, _) => {
+  response = database.write(request, by.caller, (state, _) => {
     _ = error.found(state.displays.get((station, id)))
     state.displays.remove((station, id))
     state.contacts.remove((station, id))
     http.empty(204)
   })
+
+  if not response.is_repeat { Unsaved.forget((station, id)) }
+  response
 }
 
 // The token is shown only here. The display's earlier one stops working.

@@ -5,10 +5,11 @@ import json { Json }
 import server/http { Request }
 import server/verbs { Verbs }
 import /src/access { Staff }
-import /src/contact { Status }
+import /src/contact { Contact, Status }
 import /src/cycle { Cycle }
 import /src/display { Setup }
 import /src/state { database, Key, State }
+import /src/unsaved { Unsaved }
 import /src/version { Content, Version }
 import ./paging { Limit, Listing }
 
@@ -39,7 +40,7 @@ data Report {
 Report is Json { writes_null = true }
 
 fn list(_: Staff, request: Request, search: Search) -> Listing<Report> {
-  now = Clock.now()
+  (unsaved, now) = (Unsaved.all(), Clock.now())
   database.read(request, state => {
     var rows = state.displays.all()
     if search.station is some(station) {
@@ -49,30 +50,33 @@ fn list(_: Staff, request: Request, search: Search) -> Listing<Report> {
     }
 
     Listing.of(rows.page(search.from, search.limit, (key, display) => {
-      report = report_on(state, key, display.setup, now)
+      report = report_on(state, key, display.setup, unsaved.get(key), now)
       if search.status is none or search.status == report.status { report } else { none }
     }))
   })
 }
 
-fn report_on(state: State, key: Key, setup: Setup, now: Moment) -> Report {
+// `unsaved` is the display's latest poll, if the store doesn't have it.
+fn report_on(state: State, key: Key, setup: Setup, unsaved: Contact?, now: Moment) -> Report {
+  spec latest_poll = unsaved else state.contacts.row(key)
+
   // Current means that the display lately said it had, and was sent, what a poll would get now.
   claim if result.status is :current and state.displays.row(key)?.setup == setup {
-    state.contacts.row(key) is some(latest)
+    latest_poll is some(latest)
       and latest.polled_at - 1m <= now <= latest.polled_at + 1m
       and latest.showing == latest.sent
       and latest.sent == state.cycle_for(key, latest.showing, now).version
   }
 
   // A display that was sent anything else is reported, however long it has been silent.
-  claim if state.displays.row(key)?.setup == setup and state.contacts.row(key) is some(latest) {
+  claim if state.displays.row(key)?.setup == setup and latest_poll is some(latest) {
     latest.sent == state.cycle_for(key, latest.showing, now).version or result.status is :superseded
   }
 
   (station, id) = key
   should_show =
     Content { grid: setup.grid(), pages: state.pages_for(station, setup, now) }.version()
-  latest = state.contacts.get(key)
+  latest = unsaved else state.contacts.get(key)
   Report {
     station,
     id,

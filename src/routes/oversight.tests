@@ -99,6 +99,41 @@ test "a display that got a notice while the disk was failing isn't current once 
   })
 }
 
+test "a new display never gets an earlier one's unsaved poll, however that one's removal went" {
+  with_ueno(() => {
+    display = install("one", ["1"])
+    remover = admin().with_header("idempotency-key", "remove-display-one")
+    set_disk_fault(:full)
+    _ = catch_up(display)
+    expect remover.delete("/stations/ueno/displays/one").status() == 507
+    set_disk_fault(:ok)
+    wait(10s)
+    expect first_status() == "current"
+
+    _ = simulate(() => {
+      tasks.all(
+        () => display.post("/poll", "\{}"),
+        () => remover.delete("/stations/ueno/displays/one"),
+      )
+    })
+
+    wait(10s)
+    expect remover.delete("/stations/ueno/displays/one").status() == 204
+    _ = install("one", ["1"])
+    expect staff().get("/displays").json_at("items.0.last_poll_at") == "null"
+  })
+}
+
+test "displays that poll together on a full disk are all remembered" {
+  with_ueno(() => {
+    displays = ["1", "2", "3"].map(platform => install("p{platform}", [platform]))
+    set_disk_fault(:full)
+    _ = simulate(only: [], () => tasks.map_index(3, i => catch_up(displays[i])))
+    set_disk_fault(:ok)
+    expect staff().get("/displays?status=current").int_at("items.size") == 3
+  })
+}
+
 test "a poll that races a notice is current only if it got the notice" {
   with_ueno(() => {
     display = install("one", ["1"])

@@ -5,6 +5,7 @@ import server/verbs { Verbs }
 import /src/access
 import /src/contact { Contact }
 import /src/state { database }
+import /src/unsaved { Unsaved }
 import /src/version { Version }
 
 pub fn add_routes(edit router: http.Router<Text>) {
@@ -23,10 +24,13 @@ fn poll(caller: SignedIn<Text>, request: Request, asked: Poll) -> Response {
     tx.allow_when_full()
     state.contacts.put(key, latest)
   }) catch e {
-    // Passengers still need their pages if the disk has failed. Staff see the display go silent.
+    // Passengers still need their pages if the disk has failed.
     if e.status < 500 { fail e }
-    Log.line("couldn't record a poll: {e}")
+    Log.line("couldn't save a poll: {e}")
+    Unsaved.remember(key, latest)
+    return http.json_of(200, issued)
   }
 
+  Unsaved.forget(key)
   http.json_of(200, issued)
 }
