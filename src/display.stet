@@ -4,7 +4,7 @@ import json { Json }
 import ./cells { Columns, Grid, RowCount }
 import ./departure { Departure }
 import ./station { Platforms }
-import ./train_rows
+import ./train_rows { has_cells_for_heading }
 import ./wording { Language }
 
 pub type Languages = List<Language>
@@ -24,6 +24,11 @@ pub data Display { setup: Setup, token_hash: Text? = none }
 pub fn Setup.grid(self) -> Grid { Grid { columns: @columns, rows: @rows } }
 
 pub fn Setup.can_show(self, train: Departure) -> Bool {
+  // No train is refused if the page has cells enough for it in each of the display's languages.
+  claim if every language in @languages { has_cells_for_heading(@grid(), train, language) } {
+    result
+  }
+
   @languages.all(language => train_rows.can_show(@grid(), train, language))
 }
 

@@ -65,15 +65,17 @@ pub spec fn shows_heading(rows: [Row], train: Departure, language: Language) -> 
     and (shows(rows, chars(written.long)) or shows(rows, chars(written.short)))
 }
 
-// Whether a page can hold the train's time and destination. Nothing is stored that fails this.
-pub fn can_show(grid: Grid, train: Departure, language: Language) -> Bool {
-  // No train is refused if the page has cells enough for it.
-  claim if has_cells_for(
+// Whether a page has cells enough for the train's time, a space and its short destination.
+pub spec fn has_cells_for_heading(grid: Grid, train: Departure, language: Language) -> Bool {
+  has_cells_for(
     grid,
     chars(train.clock_time()) + [' '] + chars(train.details.destination.of(language).short),
-  ) {
-    result
-  }
+  )
+}
+
+// Whether a page can hold the train's time and destination. Nothing is stored that fails this.
+pub fn can_show(grid: Grid, train: Departure, language: Language) -> Bool {
+  claim if has_cells_for_heading(grid, train, language) { result }
 
   time = train.clock_time().char_list()
   bare_heading(grid, time, destination_name(train, language, :short)).size <= grid.rows
