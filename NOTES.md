@@ -17,6 +17,11 @@
 - **May a restart forget a poll that the disk couldn't save?** It does here. Staff then see the poll
   before it, so a display with a withdrawn notice can be current for up to a minute, and then just
   out of contact. The other way is to call no display current until it has polled since the start.
+- **May a PATCH change one of a text's four wordings alone?** It may here. So if just the long
+  destination is changed, small displays keep the old one, and are current. The other way is to
+  require all four together.
+- **Should a display's polls be limited?** They aren't here, so whoever takes a display's token can
+  poll as fast as they like, and each poll is a write to the disk.
 
 ## What must always hold
 1. No row is wider than its display, and no page is taller.

@@ -114,7 +114,8 @@ Where the proofs stop:
   runs out of time or memory.
 - That stored trains fit stored displays is proved of each change, and old rows aren't looked at
   again. After an upgrade that counts a character as wider, PUT each display again, which checks
-  them. Until a train that no longer fits is reworded, it runs on to a second page and can't be moved.
+  them. Until a train that no longer fits is reworded, it runs on to a second page, and can't be
+  moved, delayed or cancelled.
 - The urgent promise also needs a display to keep its place, as described above.
 
 Only tested:
