@@ -308,6 +308,7 @@ proof fn together_in_group(group: [Entry], at: Int, language: Language) {
   require 0 <= at < group.size
   claim has_together(group.flat_map(entry => entry.rows(language)), group[at].rows(language))
 
+  // The entry's rows start just after those of the entries before it.
   before = group[..at].flat_map(entry => entry.rows(language))
   after = group[at + 1..].flat_map(entry => entry.rows(language))
   rows = group[at].rows(language)

@@ -106,6 +106,8 @@ pub fn pack(chars: [Char], grid: Grid) -> List<Row> {
   var rows = List<Row>(), start = 0
   while start < chars.size {
     invariant ink_of_rows(rows) == ink(chars[..start])
+
+    // Each row so far has wasted at most one cell, so there are few enough of them.
     invariant start == chars.size or rows.size * (grid.columns - 1) <= cells_in(chars[..start])
     invariant if has_cells_for(grid, chars) { rows.size <= grid.rows }
 
@@ -119,8 +121,6 @@ pub fn pack(chars: [Char], grid: Grid) -> List<Row> {
       continue
     }
 
-    prove cells_in(chars[..start]) + char_width(chars[start]) <= cells_in(chars)
-    prove if has_cells_for(grid, chars) { rows.size < grid.rows }
     end = full_row_end(chars, start, grid.columns)
     prove cells_in(chars[..end]) == cells_in(chars[..start]) + cells_in(chars[start..end])
     rows.push(copy chars[start..end])
@@ -138,6 +138,7 @@ fn full_row_end(chars: [Char], start: Size, columns: Columns) -> Size {
 
   var end = start + 1, used = char_width(chars[start])
   while end < chars.size and used + char_width(chars[end]) <= columns {
+    // `used` is the width of the row so far.
     invariant start < end <= chars.size and used == cells_in(chars[start..end]) <= columns
 
     used += char_width(chars[end])
