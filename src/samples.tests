@@ -20,6 +20,10 @@ pub fn narita() -> Bilingual {
   bilingual("成田空港第1ターミナル", "成田空港", "Narita Airport Terminal 1", "Narita Airport")
 }
 
+pub fn haneda() -> Bilingual {
+  bilingual("羽田空港第3ターミナル", "羽田空港", "Haneda Airport Terminal 3", "Haneda Airport")
+}
+
 // A time in Japan, such as 18:05, on the day that a scene starts. It starts just after 18:00.
 pub fn at(clock: Str) -> Moment {
   time.parse("2027-03-01T{clock}:00+09:00") else panic("that isn't a time")

@@ -45,9 +45,9 @@ pub fn announce(notice: Notice) -> Text {
   "/notices/{reply.text_at("id")}"
 }
 
-// Registers a display of 24 by 2 cells at ueno, and returns a client with its token.
-pub fn install(id: Str, platforms: List<Text>) -> TestClient {
-  setup = json.object().put("columns", 24).put("rows", 2).put("platforms", platforms).finish()
+// Registers a display of two rows at ueno, and returns a client with its token.
+pub fn install(id: Str, platforms: List<Text>, columns: Int = 24) -> TestClient {
+  setup = json.object().put("columns", columns).put("rows", 2).put("platforms", platforms).finish()
   expect admin().put("/stations/ueno/displays/{id}", setup).status() == 201
   holder_of(id, admin().post("/stations/ueno/displays/{id}/token", "").text_at("token"))
 }

@@ -1,7 +1,7 @@
 import tasks
 import server/scenarios { hour, wait }
-import /src/samples { train }
-import /src/scenes { admin, dispatcher, enter, staff, with_ueno }
+import /src/samples { bilingual, haneda, narita, train }
+import /src/scenes { admin, dispatcher, enter, install, poll, staff, with_ueno }
 
 with scenarios
 
@@ -39,6 +39,41 @@ test "a bad amendment changes nothing" {
 
     expect staff().patch(path, `{"cancelled":true}`).status() == 403
     expect staff().get(departures).body == before
+  })
+}
+
+test "a destination is changed whole or not at all, so displays of all sizes agree" {
+  with_ueno(() => {
+    (small, big) = (install("small", ["1"]), install("big", ["1"], columns: 48))
+    path = enter(train("18:30", "1", narita()))
+    before = staff().get(departures).body
+
+    long_ones = `{"ja":{"long":"羽田空港第3ターミナル"},"en":{"long":"Haneda Airport Terminal 3"}}`
+    refused = dispatcher().patch(path, `{"delay_minutes":5,"destination":` + long_ones + "}")
+    expect refused.status() == 400 and refused.text_at("field").starts_with("destination.")
+    expect staff().get(departures).body == before
+
+    whole = json.object().put("destination", haneda()).finish()
+    expect dispatcher().patch(path, whole).status() == 200
+    expect poll(small).pages.flat_map(page => page.rows)
+      == ["18:30 羽田空港", "18:30 Haneda Airport"]
+    expect poll(big).pages.flat_map(page => page.rows)
+      == ["18:30 羽田空港第3ターミナル", "18:30 Haneda Airport Terminal 3"]
+  })
+}
+
+test "a service is changed whole, left out or removed" {
+  with_ueno(() => {
+    path = enter(train("18:30", "1"))
+    rapid = bilingual("快速", "快速", "Rapid", "Rapid")
+    expect dispatcher().patch(path, json.object().put("service", rapid).finish()).status() == 200
+
+    refused = dispatcher().patch(path, `{"service":{"en":{"long":"Local","short":"Local"}}}`)
+    expect refused.status() == 400 and refused.text_at("field") == "service.ja"
+    expect dispatcher().patch(path, `{"delay_minutes":5}`).json_at("service") == json.encode(rapid)
+
+    expect dispatcher().patch(path, `{"service":null}`).status() == 200
+    expect not staff().get(departures).body.contains("service")
   })
 }
 

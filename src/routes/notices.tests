@@ -20,6 +20,19 @@ test "a notice is posted, amended and withdrawn" {
   })
 }
 
+test "a notice's Japanese can't be changed without its English" {
+  with_ueno(() => {
+    path = announce(notice_of(earthquake(), urgent: true))
+    refused =
+      dispatcher().patch(path, `{"text":{"ja":{"long":"運転を再開しました","short":"運転再開"}}}`)
+    expect refused.status() == 400 and refused.text_at("field") == "text.en"
+
+    expect dispatcher().patch(path, `{"urgent":false}`).status() == 200
+    expect staff().get("/notices").json_at("items.0.text") == json.encode(earthquake())
+    expect dispatcher().delete(path).status() == 204
+  })
+}
+
 test "a notice that nobody would see is refused" {
   with_ueno(() => {
     path = announce(notice_of(earthquake(), urgent: true))
