@@ -8,3 +8,5 @@ limits src/main.stet
   may edit ($DATA or data) including $MORE_DATA
   // A route that skipped the proofs could break the rules in src/state.stet unnoticed.
   nobody may use saved_state.Tx.skip_proof
+  // It merges records at any depth, so a text could end up with wordings from several requests.
+  nobody may use http.Patch.applied_to

@@ -1,4 +1,5 @@
 // Tests of the whole server. Each route's own are beside it in routes/.
+import json
 import server/access_test { Customer }
 import server/request_search
 import server/scenarios { TestClient, wait }
@@ -70,5 +71,38 @@ test "every urgent notice gets its turn, though trains leave faster than the cyc
 
     seen = watch(display, 1s * poll(display).cycle_seconds)
     for i in 0..10 { expect seen.has("警報{i}") and seen.has("Alert {i}") }
+  })
+}
+
+// A text with just some of its four wordings, one for each bit of `given`. Each says that number.
+fn some_wordings(given: Int) -> json.Writer {
+  var text = json.object()
+  for i, language in ["ja", "en"] {
+    lengths = (given >> (2 * i)) & 3
+    var wording = json.object()
+    if lengths & 1 != 0 { wording = wording.put("long", "{given}") }
+    if lengths & 2 != 0 { wording = wording.put("short", "{given}") }
+    if lengths != 0 { text = text.object(language, wording) }
+  }
+
+  text
+}
+
+test "a text's four wordings always come from one request" {
+  with_ueno(() => {
+    field = each("destination", "service", "text")
+    (list, path) = if field == "text" {
+      ("/notices", announce(notice_of(lift_closed(), urgent: true)))
+    } else {
+      ("/stations/ueno/departures", enter(train("18:30", "1")))
+    }
+
+    all_four = 0b1111
+    for given in reverse 0..=all_four {
+      reply = dispatcher().patch(path, json.object().object(field, some_wordings(given)).finish())
+      expect staff().get(list).json_at("items.0.{field}") == some_wordings(all_four).finish()
+      expect reply.status() == if given == all_four { 200 } else { 400 }
+      if given != all_four { expect reply.text_at("field").starts_with("{field}.") }
+    }
   })
 }
