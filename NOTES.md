@@ -17,9 +17,6 @@
 - **May a restart forget a poll that the disk couldn't save?** It does here. Staff then see the poll
   before it, so a display with a withdrawn notice can be current for up to a minute, and then just
   out of contact. The other way is to call no display current until it has polled since the start.
-- **May a PATCH change one of a text's four wordings alone?** It may here. So if just the long
-  destination is changed, small displays keep the old one, and are current. The other way is to
-  require all four together.
 - **Should a display's polls be limited?** They aren't here, so whoever takes a display's token can
   poll as fast as they like, and each poll is a write to the disk.
 
@@ -32,6 +29,7 @@
    ended. Every page has an expiry and a fallback.
 6. Staff are never told that a display is current while its last recorded poll leaves that in doubt.
 7. Only dispatchers and admins change what passengers are told.
+8. A text's four wordings always come from one request.
 
 ## Other rules
 - A cycle has urgent notices, then trains, then other notices. Newer notices come first, and each

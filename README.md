@@ -38,9 +38,10 @@ Set up a display, enter a train, move it to another platform, and poll as the di
 
 ## Routes
 Bodies are JSON, and times are RFC 3339. A *text* has a `long` and a `short` wording under each of
-`ja` and `en`, as above. A PATCH has only the fields that change. A list has `items`, and a `next`
-to pass as `?from=`, and takes a `?limit=` of up to 200. To retry a write safely, send an
-`Idempotency-Key` header.
+`ja` and `en`, as above. A PATCH has only the fields that change, but a text in it needs all four
+wordings, even those that stay the same, or it gets 400. A null removes a `service` or an `ends_at`.
+A list has `items`, and a `next` to pass as `?from=`, and takes a `?limit=` of up to 200. To retry a
+write safely, send an `Idempotency-Key` header.
 
 | Route | Who | What |
 |-|-|-|
@@ -122,6 +123,7 @@ Only tested:
 - The handlers, which store what was asked, send the cycle as JSON and record the poll, in memory if
   it can't be saved. src/railway.tests compares them with a plain model on generated days, with lost
   replies, a full disk and power cuts.
+- That a PATCH changes all four of a text's wordings or none, with every subset of them.
 - The choice of the next trains and of wordings, and where rows break.
 - The words for a delay or for an unchanged platform, the fallbacks' words, ordinary notices, and the
   order of pages beyond urgent ones coming first.

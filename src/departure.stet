@@ -26,6 +26,29 @@ pub data Details is Json {
   cancelled: Bool = false,
 }
 
+// The details that a dispatcher changes. Each one that's given is replaced whole.
+pub data Amendment {
+  time: Time? = none,
+  platform: Platform? = none,
+  destination: Bilingual? = none,
+  service: Bilingual?? = none,  // A null removes it.
+  delay_minutes: DelayMinutes? = none,
+  cancelled: Bool? = none,
+}
+
+pub Amendment is Json { null_is_none = false }
+
+pub fn Amendment.applied_to(self, details: Details) -> Details {
+  Details {
+    time: @time else details.time,
+    platform: @platform else details.platform,
+    destination: @destination else details.destination,
+    service: @service else details.service,
+    delay_minutes: @delay_minutes else details.delay_minutes,
+    cancelled: @cancelled else details.cancelled,
+  }
+}
+
 // `former_platforms` has every platform that the train was moved from, since people may still be
 // waiting at any of them.
 pub data Departure { details: Details, former_platforms: List<Platform> = [] }

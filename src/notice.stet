@@ -19,6 +19,25 @@ pub data Details is Json {
   ends_at: Time? = none,  // With none, it stays until it's withdrawn.
 }
 
+// The details that a dispatcher changes. Each one that's given is replaced whole.
+pub data Amendment {
+  urgent: Bool? = none,
+  places: Frozen<Places>? = none,
+  text: Bilingual? = none,
+  ends_at: Time?? = none,  // A null removes it.
+}
+
+pub Amendment is Json { null_is_none = false }
+
+pub fn Amendment.applied_to(self, details: Details) -> Details {
+  Details {
+    urgent: @urgent else details.urgent,
+    places: @places else details.places,
+    text: @text else details.text,
+    ends_at: @ends_at else details.ends_at,
+  }
+}
+
 pub data Notice { details: Details }
 
 pub fn Notice.is_in_force(self, now: Moment) -> Bool {

@@ -6,7 +6,7 @@ import server/http { Request, Response }
 import server/jobs
 import server/verbs { Verbs }
 import /src/access { Dispatcher, Staff }
-import /src/departure { Departure, Details }
+import /src/departure { Amendment, Departure, Details }
 import /src/state { database, State }
 import /src/station { Platform }
 import ./paging { Listing, Wanted }
@@ -64,11 +64,11 @@ fn amend(
   request: Request,
   station: Str,
   id: Str,
-  patch: http.Patch<Details>,
+  patch: http.Later<Amendment>,
 ) -> Response {
   database.write(request, by.caller, (state, _) => {
     var departure = error.found(state.departures.get((station, id)))
-    departure.amend(patch.applied_to(departure.details))
+    departure.amend(patch.read().applied_to(departure.details))
     check_departure(state, station, departure)
     state.departures.put((station, id), departure)
     http.json_of(200, view(id, departure))

@@ -32,7 +32,10 @@ test "a bad amendment changes nothing" {
       `{"delay_minutes":-1}`,
       `{"delay_minutes":1441}`,
       `{"time":"18:05"}`,
+      `{"cancelled":null}`,
+      `{"destination":null}`,
       `{"destination":{"en":{"short":""}}}`,
+      `{"destination":{"ja":{"long":"大井","short":"大井"},"en":{"long":"Oi","short":""}}}`,
     ] {
       expect dispatcher().patch(path, patch).status() == 400
     }

@@ -57,7 +57,7 @@ test "a destination can't be amended to one that a display would cut short" {
   with_ueno(() => {
     expect add_small_display().status() == 201
     path = enter(train("18:05", "1"))
-    refused = dispatcher().patch(path, `{"destination":{"en":{"short":"Narita Airport"}}}`)
+    refused = dispatcher().patch(path, json.object().put("destination", narita()).finish())
     expect refused.status() == 400 and refused.contains("16 by 1")
   })
 }

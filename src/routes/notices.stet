@@ -6,7 +6,7 @@ import server/http { Request, Response }
 import server/jobs
 import server/verbs { Verbs }
 import /src/access { Dispatcher, Staff }
-import /src/notice { Details, Notice }
+import /src/notice { Amendment, Details, Notice }
 import /src/state { database, State }
 import ./paging { Listing, Wanted }
 
@@ -45,9 +45,10 @@ fn create(by: Dispatcher, request: Request, details: Details) -> Response {
   })
 }
 
-fn amend(by: Dispatcher, request: Request, id: Str, patch: http.Patch<Details>) -> Response {
+fn amend(by: Dispatcher, request: Request, id: Str, patch: http.Later<Amendment>) -> Response {
   database.write(request, by.caller, (state, tx) => {
-    details = patch.applied_to(error.found(state.notices.get(id)).details)
+    notice = error.found(state.notices.get(id))
+    details = patch.read().applied_to(notice.details)
     save(edit state, id, Notice { details }, tx.now)
     http.json_of(200, view(id, details))
   })

@@ -10,7 +10,9 @@ test "a notice is posted, amended and withdrawn" {
     path = announce(notice_of(lift_closed(), urgent: false, platforms: ["3"]))
     expect admin().put("/stations/ueno", `{"platforms":["1","2"]}`).status() == 409
 
-    amended = dispatcher().patch(path, `{"urgent":true,"text":{"en":{"short":"No lift"}}}`)
+    var text = lift_closed()
+    text.en.short = "No lift"
+    amended = dispatcher().patch(path, json.object().put("urgent", true).put("text", text).finish())
     expect amended.json_at("urgent") == "true" and amended.text_at("text.en.short") == "No lift"
     expect staff().get("/notices").json_at("items.0") == amended.body
 
@@ -42,6 +44,7 @@ test "a notice that nobody would see is refused" {
       `{"places":[{"station":"ueno","platforms":["9"]}]}`,
       `{"ends_at":"2027-03-01T17:00:00+09:00"}`,
       `{"text":{"en":null}}`,
+      `{"text":null}`,
     ] {
       expect dispatcher().patch(path, patch).status() == 400
     }
@@ -54,6 +57,18 @@ test "a notice is removed when it ends" {
     _ = announce(notice_of(lift_closed(), urgent: false))
     wait(hour)
     expect staff().get("/notices").int_at("items.size") == 1
+  })
+}
+
+test "a notice's end is changed, left out or removed" {
+  with_ueno(() => {
+    path = announce(notice_of(earthquake(), urgent: true, ends_at: at("18:30")))
+    _ = dispatcher().patch(path, `{"ends_at":"2027-03-01T19:00:00+09:00"}`)
+    expect dispatcher().patch(path, `{"urgent":false}`).json_at("ends_at")
+      == json.encode(at("19:00"))
+
+    expect dispatcher().patch(path, `{"ends_at":null}`).status() == 200
+    expect not staff().get("/notices").body.contains("ends_at")
   })
 }
 
