@@ -72,6 +72,20 @@ test "a silent display is out of contact, and superseded once its train has left
   })
 }
 
+test "a display whose replies are all lost isn't current once its pages have expired" {
+  with_ueno(() => {
+    display = install("one", ["1"])
+    held = poll(display, poll(display).version)
+    for _ in 0..40 {
+      wait(5s)
+      _ = poll(display, held.version)
+    }
+
+    expect held.pages.all(page => page.expires_at < Clock.now())
+    expect first_status() != "current"
+  })
+}
+
 test "a display still gets its pages when the disk fails" {
   with_ueno(() => {
     display = install("one", ["1"])
