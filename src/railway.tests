@@ -10,7 +10,6 @@ import ./page { Kind }
 import ./samples { bilingual }
 import ./scenes { admin, dispatcher, holder_of, poll, staff, with_server }
 import ./station
-import ./version { Version }
 import ./wording { Language }
 
 with scenarios
@@ -37,6 +36,7 @@ type Action =
   | withdraw(Pick)
   | poll(Pick)
   | lose_reply(Pick)
+  | lose_replies_for(Span)
   | poll_on_full_disk(Pick)
   | poll_everywhere
   | pass(Span)
@@ -68,7 +68,7 @@ data Board {
   stop: Stop,
   track: Track?,
   client: TestClient,
-  held: (Version, List<Line>)? = none,
+  held: (Cycle, List<Line>)? = none,
   latest: Report? = none,
   saved: Report? = none,           // what `latest` goes back to if the power is cut
   is_misremembered: Bool = false,  // whether that has happened since it last polled
@@ -168,12 +168,12 @@ fn install(stop: Stop, track: Track?) -> Board {
 fn Railway.poll(edit self, at: Int, reply_arrives: Bool, is_saved: Bool = true) {
   wanted = @lines(@boards[at], Clock.now())
   edit board = @boards[at]
-  sent = poll(board.client, board.held?.0)
+  sent = poll(board.client, board.held?.0.version)
   expect_lines(sent, wanted)
   board.latest = Report { at: sent.issued_at, said: board.held?.1, sent: wanted }
   board.is_misremembered = false
   if is_saved { board.saved = board.latest }
-  if reply_arrives { board.held = (sent.version, wanted) }
+  if reply_arrives { board.held = (sent, wanted) }
 }
 
 fn Railway.amend(edit self, pick: Pick, change: fn(edit Train)) {
@@ -228,6 +228,11 @@ fn Railway.take_action(edit self, action: Action, step: Int) {
     }
     :poll(pick) => @poll(pick, reply_arrives: true)
     :lose_reply(pick) => @poll(pick, reply_arrives: false)
+    :lose_replies_for(span) => for _ in 0..min(span.minutes, 4) {
+      wait(50s)
+      wait_for_tick()
+      for at in 0..4 { @poll(at, reply_arrives: false) }
+    }
     :poll_on_full_disk(pick) => {
       set_disk_fault(:full)
       @poll(pick, reply_arrives: true, is_saved: false)
@@ -280,9 +285,14 @@ fn Railway.compare(edit self) {
     status = reports.text_at("items.{at}.status")
     expect status == board.status(wanted, now)
 
-    // Whatever the rule for a status is, a display that's called current really has these pages.
-    // NOTES.md has the one exception as an open question.
-    if status == "current" and not board.is_misremembered { expect board.held?.1 == wanted }
+    // Whatever the rule for a status is, a display that's called current really has these pages,
+    // and none has expired. NOTES.md has the one exception as an open question.
+    if status == "current" and not board.is_misremembered {
+      expect board.held is some((held, lines))
+        and lines == wanted
+        and held.pages.all(page => now < page.expires_at)
+    }
+
     board.history.push((cycle, wanted))
   }
 }
@@ -342,6 +352,7 @@ test "a bad day at one platform goes as the model says" {
     :pass(:medium),
     :move(2, 1),
     :poll_everywhere,
+    :lose_replies_for(:medium),
     :post(:oji, 1, true, none),
     :poll_on_full_disk(1),
     :withdraw(2),
