@@ -11,9 +11,6 @@
   one page, in the middle of a word if it must be. If a page can't hold it, the departure is refused
   when it's entered, or the display when it's registered. Every display at the station counts, so
   that a platform change is never refused.
-- **Is a display current if its polls arrive but every reply is lost?** It is here, for as long as
-  its pages stay the same. After three minutes it's showing their fallbacks, which aren't superseded,
-  but staff can't tell. That would take a poll that says when the display last had a reply.
 - **May a restart forget a poll that the disk couldn't save?** It does here. Staff then see the poll
   before it, so a display with a withdrawn notice can be current for up to a minute, and then just
   out of contact. The other way is to call no display current until it has polled since the start.
@@ -51,6 +48,7 @@
 - Without contact, an urgent page lasts for 30 minutes plus one cycle, or until its notice ends.
 - ASCII, Latin letters and half-width katakana take one cell. All else takes two, as do → ※ × ° ¥.
 - A wording has up to 300 characters, with no line breaks, invisible characters or combining marks.
+- A null `last_reply_at` is the same as none. One outside the years 0 to 9999 in UTC isn't a time.
 - If the disk fails, polls are answered, and recorded in memory until a restart. Staff are told just
   what they would be if it worked. If it's only slow, polls wait for it.
 - A platform can't be removed while a departure, a notice or a display names it. Stations stay.

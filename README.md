@@ -52,15 +52,16 @@ write safely, send an `Idempotency-Key` header.
 | `PATCH`, `DELETE /stations/:station/departures/:id` | dispatcher | A new `platform` is a platform change |
 | `POST /notices`, and `PATCH`, `DELETE /notices/:id` | dispatcher | `urgent`, `text`, `places` (each a `station`, and its `platforms` unless it's for all), and optionally `ends_at` |
 | `GET /stations`, `/stations/:station/departures`, `/notices` | staff | Lists |
-| `GET /displays?station=&status=` | staff | Each display's `status` and `last_poll_at`. Both filters are optional |
+| `GET /displays?station=&status=` | staff | Each display's `status`, `last_poll_at`, and that poll's `last_reply_at` or null. Both filters are optional |
 | `GET /stations/:station/displays/:id/cycle` | staff | What the display would be sent now |
-| `POST /poll` | display | `showing`, the `version` that it has, if any |
+| `POST /poll` | display | `showing` and `last_reply_at`, the `version` and `issued_at` of the last reply that it received, if any |
 | `GET /healthz` | anyone | Whether the service is up |
 
 A display's status is the first of these that applies:
 - `superseded`: what it last said it was showing, or was last sent, isn't what it should show now.
-- `out_of_contact`: it hasn't polled for a minute.
-- `unconfirmed`: it has never polled, or had nothing to show when it last did.
+- `out_of_contact`: it hasn't polled for a minute, or its latest poll's `last_reply_at` is over a
+  minute before that poll, or is after it.
+- `unconfirmed`: it has never polled, or its latest poll had no `showing` or no `last_reply_at`.
 - `current`.
 
 ## What a display does
@@ -74,7 +75,8 @@ A poll's reply has a `version`, an `urgent_version`, `issued_at`, `next_poll_at`
 1. Show each page for its `seconds`, round and round. Its `kind` is `urgent`, `departures`,
    `no_departures` or `notice`. Rows start at the top left.
 2. Poll again at `next_poll_at`, one poll at a time. Times are by the service's clock, which read
-   `issued_at` as it replied.
+   `issued_at` as it replied. Send the `version` of the last reply that you received as `showing`,
+   and its `issued_at`, unchanged, as `last_reply_at`.
 3. Replace the pages with each reply's, which renews their expiry. If `urgent_version` has changed,
    start from the first page. **Otherwise keep your place in the cycle,** even if `version` has
    changed, or later pages may never get their turn.

@@ -1,10 +1,17 @@
 // What's known of what a display shows.
 import ./cycle { poll_interval }
+import ./departure { Time }
 import ./version { Version }
 
 // A display's latest poll. Its reply may have been lost, so the display has one of two versions:
-// the one that it said it was `showing`, or the one that it was `sent`.
-pub data Contact { polled_at: Moment, showing: Version?, sent: Version }
+// the one that it said it was `showing`, or the one that it was `sent`. `last_reply_at` is when
+// the last reply that it received was issued, if it said.
+pub data Contact {
+  polled_at: Moment,
+  showing: Version?,
+  sent: Version,
+  last_reply_at: Time? = none,
+}
 
 pub type Status = current | superseded | out_of_contact | unconfirmed
 
@@ -16,7 +23,9 @@ pub fn status(latest: Contact?, wanted: Version, now: Moment) -> Status {
     == (latest is some(contact)
       and contact.showing == wanted
       and contact.sent == wanted
-      and contact.polled_at - 1m <= now <= contact.polled_at + 1m)
+      and contact.polled_at - 1m <= now <= contact.polled_at + 1m
+      and contact.last_reply_at is some(replied_at)
+      and replied_at <= contact.polled_at <= replied_at + 1m)
 
   // Whichever version the display has, staff hear of it if it's the wrong one.
   claim if latest is some(contact) {
@@ -32,6 +41,12 @@ pub fn status(latest: Contact?, wanted: Version, now: Moment) -> Status {
 
   // A poll that seems to be in the future was made before the clock was set back.
   if not (last.polled_at - longest_silence <= now <= last.polled_at + longest_silence) {
+    return :out_of_contact
+  }
+
+  // Its polls may arrive while the replies that would renew its pages don't.
+  last_reply_at = last.last_reply_at else return :unconfirmed
+  if not (last_reply_at <= last.polled_at <= last_reply_at + longest_silence) {
     return :out_of_contact
   }
 

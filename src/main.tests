@@ -18,7 +18,7 @@ fn set_up(name: Str) -> Customer {
   _ = admin().put("/stations/oji", `{"platforms":["1","2"]}`)
   notice = announce(notice_of(lift_closed(), urgent: false))
   _ = dispatcher().patch(notice, `{"urgent":true,"places":[{"station":"ueno"},{"station":"oji"}]}`)
-  _ = poll(display, poll(display).version)
+  _ = poll(display, poll(display))
   Customer {
     people: [admin(), dispatcher(), staff(), display],
     refused: [
@@ -45,7 +45,7 @@ fn watch(display: TestClient, length: Duration) -> Set<Text> {
   var held = poll(display), next = 0, seen = Set<Text>()
   until = Clock.now() + length
   while Clock.now() < until {
-    fresh = poll(display, held.version)
+    fresh = poll(display, held)
     if fresh.urgent_version != held.urgent_version or next >= fresh.pages.size { next = 0 }
     held = fresh
 

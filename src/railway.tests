@@ -8,7 +8,7 @@ import ./departure
 import ./notice
 import ./page { Kind }
 import ./samples { bilingual }
-import ./scenes { admin, dispatcher, holder_of, poll, staff, with_server }
+import ./scenes { admin, dispatcher, holder_of, poll_saying, staff, with_server }
 import ./station
 import ./wording { Language }
 
@@ -35,6 +35,7 @@ type Action =
   | post(Stop, Track?, Bool, Span?)
   | withdraw(Pick)
   | poll(Pick)
+  | poll_without_time(Pick)
   | lose_reply(Pick)
   | lose_replies_for(Span)
   | poll_on_full_disk(Pick)
@@ -61,7 +62,7 @@ data Alert { path: Text, name: Text, stop: Stop, track: Track?, urgent: Bool, en
 // A page of one row, without its spaces.
 data Line { kind: Kind, language: Language, text: Text, ends_at: Moment? }
 
-data Report { at: Moment, said: List<Line>?, sent: List<Line> }
+data Report { at: Moment, said: List<Line>?, replied_at: Moment?, sent: List<Line> }
 
 // A display of one wide row. With no track, it's on the concourse.
 data Board {
@@ -150,7 +151,11 @@ fn Board.status(self, wanted: List<Line>, now: Moment) -> Text {
   latest = @latest else return "unconfirmed"
   if latest.sent != wanted or (latest.said is some(said) and said != wanted) { return "superseded" }
   if now > latest.at + 1m { return "out_of_contact" }
-  if latest.said is none { "unconfirmed" } else { "current" }
+  if latest.replied_at is some(reply) and (latest.at - reply > 1m or reply > latest.at) {
+    return "out_of_contact"
+  }
+
+  if latest.said is none or latest.replied_at is none { "unconfirmed" } else { "current" }
 }
 
 //// Taking each action in both
@@ -165,12 +170,19 @@ fn install(stop: Stop, track: Track?) -> Board {
   Board { stop, track, client: holder_of(path, admin().post("{path}/token", "").text_at("token")) }
 }
 
-fn Railway.poll(edit self, at: Int, reply_arrives: Bool, is_saved: Bool = true) {
+fn Railway.poll(
+  edit self,
+  at: Int,
+  reply_arrives: Bool,
+  is_saved: Bool = true,
+  tells_time: Bool = true,
+) {
   wanted = @lines(@boards[at], Clock.now())
   edit board = @boards[at]
-  sent = poll(board.client, board.held?.0.version)
+  replied_at = if tells_time { board.held?.0.issued_at } else { none }
+  sent = poll_saying(board.client, board.held?.0.version, replied_at)
   expect_lines(sent, wanted)
-  board.latest = Report { at: sent.issued_at, said: board.held?.1, sent: wanted }
+  board.latest = Report { at: sent.issued_at, said: board.held?.1, replied_at, sent: wanted }
   board.is_misremembered = false
   if is_saved { board.saved = board.latest }
   if reply_arrives { board.held = (sent, wanted) }
@@ -227,6 +239,7 @@ fn Railway.take_action(edit self, action: Action, step: Int) {
       }
     }
     :poll(pick) => @poll(pick, reply_arrives: true)
+    :poll_without_time(pick) => @poll(pick, reply_arrives: true, tells_time: false)
     :lose_reply(pick) => @poll(pick, reply_arrives: false)
     :lose_replies_for(span) => for _ in 0..min(span.minutes, 4) {
       wait(50s)
@@ -348,6 +361,7 @@ test "a bad day at one platform goes as the model says" {
     :cut_power,
     :delay(1, :medium),
     :poll_everywhere,
+    :poll_without_time(1),
     :pass(:brief),
     :pass(:medium),
     :move(2, 1),

@@ -52,8 +52,14 @@ pub fn install(id: Str, platforms: List<Text>, columns: Int = 24) -> TestClient 
   holder_of(id, admin().post("/stations/ueno/displays/{id}/token", "").text_at("token"))
 }
 
-pub fn poll(display: TestClient, showing: Version? = none) -> Cycle {
-  reply = display.post("/poll", json.object().put("showing", showing).finish())
+// Polls as README.md says to. `held` is the last reply that the display received.
+pub fn poll(display: TestClient, held: Cycle? = none) -> Cycle {
+  poll_saying(display, held?.version, held?.issued_at)
+}
+
+pub fn poll_saying(display: TestClient, showing: Version?, last_reply_at: Moment?) -> Cycle {
+  body = json.object().put("showing", showing).put("last_reply_at", last_reply_at)
+  reply = display.post("/poll", body.finish())
   expect reply.status() == 200
   json.try_decode<Cycle>(reply.body) else panic("the reply is not a cycle")
 }

@@ -6,7 +6,7 @@ import server/http { Request }
 import server/verbs { Verbs }
 import /src/access { Staff }
 import /src/contact { Contact, Status }
-import /src/cycle { Cycle }
+import /src/cycle { Cycle, delivers }
 import /src/display { Setup }
 import /src/state { database, Key, State }
 import /src/unsaved { Unsaved }
@@ -35,6 +35,7 @@ data Report {
   showing: Version?,
   should_show: Version,
   last_poll_at: Moment?,
+  last_reply_at: Moment?,
 }
 
 Report is Json { writes_null = true }
@@ -68,6 +69,15 @@ fn report_on(state: State, key: Key, setup: Setup, unsaved: Contact?, now: Momen
       and latest.sent == state.cycle_for(key, latest.showing, now).version
   }
 
+  // If it's current, no page has expired in the reply that it said it had.
+  claim every held: Cycle {
+    if result.status is :current
+        and latest_poll?.last_reply_at == held.issued_at
+        and delivers(held, state.pages_for(key.0, setup, now), setup.grid(), held.issued_at) {
+      every page in held.pages { now < page.expires_at }
+    }
+  }
+
   // A display that was sent anything else is reported, however long it has been silent.
   claim if state.displays.row(key)?.setup == setup and latest_poll is some(latest) {
     latest.sent == state.cycle_for(key, latest.showing, now).version or result.status is :superseded
@@ -85,6 +95,7 @@ fn report_on(state: State, key: Key, setup: Setup, unsaved: Contact?, now: Momen
     showing: latest?.showing,
     should_show,
     last_poll_at: latest?.polled_at,
+    last_reply_at: latest?.last_reply_at,
   }
 }
 

@@ -1,14 +1,18 @@
 import tasks
 import server/scenarios { TestClient, kill, minute, set_disk_fault, start, wait }
+import /src/cycle { Cycle }
 import /src/samples { earthquake, notice_of, train }
-import /src/scenes { admin, announce, dispatcher, enter, install, poll, staff, with_ueno }
+import /src/scenes {
+  admin, announce, dispatcher, enter, install, poll, poll_saying, staff, with_ueno,
+}
 
 with scenarios
 
-fn catch_up(display: TestClient) -> Version {
-  version = poll(display).version
-  expect poll(display, version).version == version
-  version
+fn catch_up(display: TestClient) -> Cycle {
+  first = poll(display)
+  second = poll(display, first)
+  expect second.version == first.version
+  second
 }
 
 fn first_status() -> Text { staff().get("/displays").text_at("items.0.status") }
@@ -17,18 +21,18 @@ test "a display is current only once it has confirmed what it was sent" {
   with_ueno(() => {
     display = install("one", ["1"])
     expect first_status() == "unconfirmed"
-    first = poll(display).version
+    first = poll(display)
     expect first_status() == "unconfirmed"
     _ = poll(display, first)
     expect first_status() == "current"
 
     _ = enter(train("18:30", "1"))
     expect first_status() == "superseded"
-    second = poll(display, first).version
+    second = poll(display, first)
     expect first_status() == "superseded"
     _ = poll(display, second)
     expect first_status() == "current"
-    expect staff().get("/stations/ueno/displays/one/cycle").text_at("version") == second
+    expect staff().get("/stations/ueno/displays/one/cycle").text_at("version") == second.version
   })
 }
 
@@ -75,14 +79,65 @@ test "a silent display is out of contact, and superseded once its train has left
 test "a display whose replies are all lost isn't current once its pages have expired" {
   with_ueno(() => {
     display = install("one", ["1"])
-    held = poll(display, poll(display).version)
+    held = catch_up(display)
     for _ in 0..40 {
       wait(5s)
-      _ = poll(display, held.version)
+      _ = poll(display, held)
     }
 
     expect held.pages.all(page => page.expires_at < Clock.now())
-    expect first_status() != "current"
+    expect first_status() == "out_of_contact"
+  })
+}
+
+test "staff see when a display last had a reply, and it's unconfirmed if it doesn't say" {
+  with_ueno(() => {
+    (small, big) = (install("small", ["1"]), install("big", ["1"], columns: 48))
+    _ = enter(train("18:30", "1"))
+    first = poll(small)
+    _ = poll(small, first)
+    expect poll_saying(big, poll(big).version, last_reply_at: none).pages[0].kind is :departures
+
+    reports = staff().get("/displays")
+    expect reports.text_at("items.0.status") == "unconfirmed"
+    expect reports.json_at("items.0.last_reply_at") == "null"
+    expect reports.text_at("items.1.status") == "current"
+    expect reports.json_at("items.1.last_reply_at") == json.encode(first.issued_at)
+
+    for not_a_time in [`"soon"`, "0", `"9999-12-31T23:59:59-09:00"`] {
+      expect small.post("/poll", `{"last_reply_at":` + not_a_time + "}").status() == 400
+    }
+
+    expect staff().get("/displays").body == reports.body
+  })
+}
+
+test "a display is out of contact after a minute with no reply, and still gets its pages" {
+  with_ueno(() => {
+    display = install("one", ["1"])
+    _ = enter(train("18:30", "1"))
+    held = catch_up(display)
+    for seconds in 5..=65 by 5 {
+      // A poll takes a moment to arrive. src/contact.tests has the exact minute.
+      wait(held.issued_at + 1s * seconds - 10ms - Clock.now())
+      lost = poll(display, held)
+      expect lost.version == held.version and lost.next_poll_at == lost.issued_at + 15s
+      expect first_status() == if seconds <= 60 { "current" } else { "out_of_contact" }
+    }
+
+    _ = catch_up(display)
+    expect first_status() == "current"
+  })
+}
+
+test "a display whose last reply is in the future is out of contact, unless it's superseded" {
+  with_ueno(() => {
+    display = install("one", ["1"])
+    path = enter(train("18:30", "1"))
+    _ = poll_saying(display, poll(display).version, last_reply_at: Clock.now() + 1h)
+    expect first_status() == "out_of_contact"
+    _ = dispatcher().patch(path, `{"delay_minutes":5}`)
+    expect first_status() == "superseded"
   })
 }
 
@@ -156,7 +211,7 @@ test "a poll that races a notice is current only if it got the notice" {
       tasks.all(() => poll(display, calm), () => announce(notice_of(earthquake(), urgent: true)))
     })
 
-    _ = poll(display, polled.version)
+    _ = poll(display, polled)
     expect first_status() == if polled.pages[0].kind is :urgent { "current" } else { "superseded" }
   })
 }

@@ -4,6 +4,7 @@ import server/http { Request, Response, SignedIn }
 import server/verbs { Verbs }
 import /src/access
 import /src/contact { Contact }
+import /src/departure { Time }
 import /src/state { database }
 import /src/unsaved { Unsaved }
 import /src/version { Version }
@@ -12,14 +13,20 @@ pub fn add_routes(edit router: http.Router<Text>) {
   router.with(http.Options { caller_kinds: ["display"] }, group => group.write("POST /poll", poll))
 }
 
-// A display that has just started has no version.
-data Poll is Json { showing: Version? = none }
+// A display that has just started has neither of these.
+data Poll is Json { showing: Version? = none, last_reply_at: Time? = none }
 
 fn poll(caller: SignedIn<Text>, request: Request, asked: Poll) -> Response {
   key = access.display_key(caller.id) else panic("only displays reach this route")
   now = Clock.now()
   issued = database.read(request, state => state.cycle_for(key, asked.showing, now))
-  latest = Contact { polled_at: now, showing: asked.showing, sent: issued.version }
+  latest = Contact {
+    polled_at: now,
+    showing: asked.showing,
+    sent: issued.version,
+    last_reply_at: asked.last_reply_at,
+  }
+
   database.change(caller, (state, tx) => {
     tx.allow_when_full()
     state.contacts.put(key, latest)

@@ -1,0 +1,22 @@
+import ./samples { at }
+
+const wanted: Version = "0123456789abcdef0123456789abcdef"
+
+// The status of a display that polled `silence` ago, when its last reply was `reply_age` old.
+fn status_after(silence: Duration, reply_age: Duration?, showing: Version? = wanted) -> Status {
+  polled_at = at("18:00")
+  last_reply_at: Time? = if reply_age is some(age) { polled_at - age } else { none }
+  status(Contact { polled_at, showing, sent: wanted, last_reply_at }, wanted, polled_at + silence)
+}
+
+test "a display's last reply may be from no time to exactly a minute before its poll" {
+  expect status_after(0s, reply_age: each(0s, 1m)) is :current
+  expect status_after(0s, reply_age: each(-1us, 1m + 1us)) is :out_of_contact
+}
+
+test "out of contact comes before unconfirmed" {
+  expect status_after(1m, reply_age: none) is :unconfirmed
+  expect status_after(61s, reply_age: none) is :out_of_contact
+  expect status_after(0s, reply_age: 15s, showing: none) is :unconfirmed
+  expect status_after(0s, reply_age: 61s, showing: none) is :out_of_contact
+}
