@@ -1,5 +1,5 @@
 import tasks
-import server/scenarios { TestClient, kill, minute, set_disk_fault, start, wait }
+import server/scenarios { DiskFault, TestClient, kill, minute, set_disk_fault, start, wait }
 import /src/cycle { Cycle }
 import /src/samples { earthquake, notice_of, train }
 import /src/scenes {
@@ -164,6 +164,34 @@ test "a display that got a notice while the disk was failing isn't current once 
     expect dispatcher().delete(path).status() == 204
     expect first_status() == "superseded"
     wait(2 * minute)
+    expect first_status() == "superseded"
+  })
+}
+
+test "a poll that was held up by the disk doesn't hide what the next one was sent" {
+  with_ueno(() => {
+    display = install("one", ["1"])
+    var late = train("21:00", "1")
+    late.details.time += 3s  // It appears between the two polls below.
+    path = enter(late)
+    calm = catch_up(display)
+
+    fault: DiskFault = each(:full, :error)
+    set_disk_fault(:slow(20s))
+    (_, retried) = tasks.all(
+      () => poll(display, calm),  // The display gives up on this one.
+      () => {
+        wait(5s)
+        set_disk_fault(fault)
+        poll(display, calm)
+      },
+    )
+
+    expect retried.pages[0].kind is :departures
+    set_disk_fault(:ok)
+    wait(30s)
+
+    expect dispatcher().delete(path).status() == 204
     expect first_status() == "superseded"
   })
 }
