@@ -196,6 +196,40 @@ test "a poll that was held up by the disk doesn't hide what the next one was sen
   })
 }
 
+test "whatever the disk does to a display's overlapping polls, staff see the last that was issued" {
+  set_time_limit(2m)
+  faults = List<DiskFault>.filled_by(3, _ => each(:ok, :slow(8s), :full, :error))
+  with_ueno(() => {
+    display = install("one", ["1"])
+    issued = tasks.map_index(faults.size, i => {
+      wait(3s * i)
+      set_disk_fault(faults[i], optional: true)
+      poll(display).issued_at
+    })
+
+    set_disk_fault(:ok)
+    expect staff().get("/displays").json_at("items.0.last_poll_at") == json.encode(issued.max())
+  })
+}
+
+test "a new display never gets an earlier one's poll that the disk held up" {
+  with_ueno(() => {
+    display = install("one", ["1"])
+    set_disk_fault(:slow(20s))
+    _ = tasks.all(
+      () => poll(display),
+      () => {
+        wait(5s)
+        set_disk_fault(:ok)
+        expect admin().delete("/stations/ueno/displays/one").status() == 204
+        install("one", ["1"])
+      },
+    )
+
+    expect staff().get("/displays").json_at("items.0.last_poll_at") == "null"
+  })
+}
+
 test "a new display never gets an earlier one's unsaved poll, however that one's removal went" {
   with_ueno(() => {
     display = install("one", ["1"])
