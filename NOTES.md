@@ -48,6 +48,7 @@
 - Without contact, an urgent page lasts for 30 minutes plus one cycle, or until its notice ends.
 - ASCII, Latin letters and half-width katakana take one cell. All else takes two, as do → ※ × ° ¥.
 - A wording has up to 300 characters, with no line breaks, invisible characters or combining marks.
+- If a display's polls overlap, its latest is the last that the service began, whichever ends last.
 - A null `last_reply_at` is the same as none. One outside the years 0 to 9999 in UTC isn't a time.
 - If the disk fails, polls are answered, and recorded in memory until a restart. Staff are told just
   what they would be if it worked. If it's only slow, polls wait for it.

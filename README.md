@@ -122,9 +122,9 @@ Where the proofs stop:
 - The urgent promise also needs a display to keep its place, as described above.
 
 Only tested:
-- The handlers, which store what was asked, send the cycle as JSON and record the poll, in memory if
-  it can't be saved. src/railway.tests compares them with a plain model on generated days, with lost
-  replies, a full disk and power cuts.
+- The handlers, which store what was asked, send the cycle as JSON and record the poll, in memory
+  and on disk. src/railway.tests compares them with a plain model on generated days, with lost
+  replies, a full disk and power cuts. Other tests have a display's polls overlap on a failing disk.
 - That a PATCH changes all four of a text's wordings or none, with every subset of them.
 - The choice of the next trains and of wordings, and where rows break.
 - The words for a delay or for an unchanged platform, the fallbacks' words, ordinary notices, and the

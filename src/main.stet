@@ -7,6 +7,7 @@ import server/config
 import server/http
 import server/saved_state
 import ./access
+import ./heard { Heard }
 import ./routes/departures
 import ./routes/displays
 import ./routes/notices
@@ -14,7 +15,6 @@ import ./routes/oversight
 import ./routes/polls
 import ./routes/stations
 import ./state { database }
-import ./unsaved { Unsaved }
 
 fn add_routes(edit router: http.Router<Text>) {
   stations.add_routes(edit router)
@@ -35,7 +35,7 @@ fn main() {
 
   // Check the settings first, since opening the data may upgrade it, and that can't be undone.
   http_config.validate(host)
-  with saved_state.Store = database.open(), Unsaved = unsaved.Polls() {
+  with saved_state.Store = database.open(), Heard = heard.Polls() {
     cores.each(config.core_count(port), _ => {
       http.serve(
         host,

@@ -8,9 +8,9 @@ import server/http { Request, Response }
 import server/verbs { Verbs }
 import /src/access { Admin }
 import /src/display { Display, Setup }
+import /src/heard { Heard }
 import /src/state { database }
 import /src/station { Slug }
-import /src/unsaved { Unsaved }
 
 pub fn add_routes(edit router: http.Router<Text>) {
   router.write("PUT /stations/:station/displays/:id", put)
@@ -22,7 +22,7 @@ data DisplayView is Json { station: Text, id: Text, setup: format.Flat<Setup> }
 
 fn put(by: Admin, request: Request, station: Str, id: Slug, setup: Setup) -> Response {
   // A removal that was cut off after it was saved may have left an earlier display's poll behind.
-  if not database.state().displays.has((station, id)) { Unsaved.forget((station, id)) }
+  if not database.state().displays.has((station, id)) { Heard.forget((station, id)) }
 
   database.write(request, by.caller, (state, _) => {
     _ = error.found(state.stations.get(station))
@@ -44,7 +44,7 @@ fn delete(by: Admin, request: Request, station: Str, id: Str) -> Response {
     http.empty(204)
   })
 
-  if not response.is_repeat { Unsaved.forget((station, id)) }
+  if not response.is_repeat { Heard.forget((station, id)) }
   response
 }
 

@@ -8,8 +8,8 @@ import /src/access { Staff }
 import /src/contact { Contact, Status }
 import /src/cycle { Cycle, delivers }
 import /src/display { Setup }
+import /src/heard { Heard }
 import /src/state { database, Key, State }
-import /src/unsaved { Unsaved }
 import /src/version { Content, Version }
 import ./paging { Limit, Listing }
 
@@ -41,7 +41,7 @@ data Report {
 Report is Json { writes_null = true }
 
 fn list(_: Staff, request: Request, search: Search) -> Listing<Report> {
-  (unsaved, now) = (Unsaved.all(), Clock.now())
+  (polls, now) = (Heard.all(), Clock.now())
   database.read(request, state => {
     var rows = state.displays.all()
     if search.station is some(station) {
@@ -51,15 +51,15 @@ fn list(_: Staff, request: Request, search: Search) -> Listing<Report> {
     }
 
     Listing.of(rows.page(search.from, search.limit, (key, display) => {
-      report = report_on(state, key, display.setup, unsaved.get(key), now)
+      report = report_on(state, key, display.setup, polls.latest(key), now)
       if search.status is none or search.status == report.status { report } else { none }
     }))
   })
 }
 
-// `unsaved` is the display's latest poll, if the store doesn't have it.
-fn report_on(state: State, key: Key, setup: Setup, unsaved: Contact?, now: Moment) -> Report {
-  spec latest_poll = unsaved else state.contacts.row(key)
+// `recent` is the display's latest poll, if it has polled since the service started.
+fn report_on(state: State, key: Key, setup: Setup, recent: Contact?, now: Moment) -> Report {
+  spec latest_poll = recent else state.contacts.row(key)
 
   // Current means that the display lately said it had, and was sent, what a poll would get now.
   claim if result.status is :current and state.displays.row(key)?.setup == setup {
@@ -86,7 +86,7 @@ fn report_on(state: State, key: Key, setup: Setup, unsaved: Contact?, now: Momen
   (station, id) = key
   should_show =
     Content { grid: setup.grid(), pages: state.pages_for(station, setup, now) }.version()
-  latest = unsaved else state.contacts.get(key)
+  latest = recent else state.contacts.get(key)
   Report {
     station,
     id,

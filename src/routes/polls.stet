@@ -5,8 +5,8 @@ import server/verbs { Verbs }
 import /src/access
 import /src/contact { Contact }
 import /src/departure { Time }
+import /src/heard { Heard }
 import /src/state { database }
-import /src/unsaved { Unsaved }
 import /src/version { Version }
 
 pub fn add_routes(edit router: http.Router<Text>) {
@@ -18,7 +18,7 @@ data Poll is Json { showing: Version? = none, last_reply_at: Time? = none }
 
 fn poll(caller: SignedIn<Text>, request: Request, asked: Poll) -> Response {
   key = access.display_key(caller.id) else panic("only displays reach this route")
-  now = Clock.now()
+  (turn, now) = (Heard.begin(key), Clock.now())
   issued = database.read(request, state => state.cycle_for(key, asked.showing, now))
   latest = Contact {
     polled_at: now,
@@ -34,10 +34,8 @@ fn poll(caller: SignedIn<Text>, request: Request, asked: Poll) -> Response {
     // Passengers still need their pages if the disk has failed.
     if e.status < 500 { fail e }
     Log.line("couldn't save a poll: {e}")
-    Unsaved.remember(key, latest)
-    return http.json_of(200, issued)
   }
 
-  Unsaved.forget(key)
+  Heard.finish(key, turn, latest)
   http.json_of(200, issued)
 }
