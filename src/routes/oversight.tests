@@ -1,5 +1,7 @@
 import tasks
-import server/scenarios { DiskFault, TestClient, kill, minute, set_disk_fault, start, wait }
+import server/scenarios {
+  DiskFault, TestClient, kill, minute, power_loss, set_disk_fault, start, wait,
+}
 import /src/cycle { Cycle }
 import /src/samples { earthquake, notice_of, train }
 import /src/scenes {
@@ -165,6 +167,22 @@ test "a display that got a notice while the disk was failing isn't current once 
     expect first_status() == "superseded"
     wait(2 * minute)
     expect first_status() == "superseded"
+  })
+}
+
+test "a display that got a notice while the disk was failing isn't current after a restart" {
+  with_ueno(() => {
+    display = install("one", ["1"])
+    calm = catch_up(display)
+    path = announce(notice_of(earthquake(), urgent: true))
+    set_disk_fault(each(:full, :error))
+    expect poll(display, calm).pages[0].kind is :urgent
+    power_loss()
+    set_disk_fault(:ok)
+    start([])
+
+    expect dispatcher().delete(path).status() == 204
+    expect first_status() == "unconfirmed"
   })
 }
 
