@@ -71,8 +71,7 @@ data Board {
   client: TestClient,
   held: (Cycle, List<Line>)? = none,
   latest: Report? = none,
-  saved: Report? = none,           // what `latest` goes back to if the power is cut
-  is_misremembered: Bool = false,  // whether that has happened since it last polled
+  saved: Report? = none,  // what `latest` goes back to if the power is cut
   history: List<(Cycle, List<Line>)> = [],
 }
 
@@ -183,7 +182,6 @@ fn Railway.poll(
   sent = poll_saying(board.client, board.held?.0.version, replied_at)
   expect_lines(sent, wanted)
   board.latest = Report { at: sent.issued_at, said: board.held?.1, replied_at, sent: wanted }
-  board.is_misremembered = false
   if is_saved { board.saved = board.latest }
   if reply_arrives { board.held = (sent, wanted) }
 }
@@ -251,15 +249,16 @@ fn Railway.take_action(edit self, action: Action, step: Int) {
       @poll(pick, reply_arrives: true, is_saved: false)
       set_disk_fault(:ok)
     }
-    :poll_everywhere => for at in 0..8 { @poll(at % 4, reply_arrives: true) }
+    :poll_everywhere => {
+      // Whatever has happened, a display that gets its replies is current by its second poll.
+      for at in 0..8 { @poll(at % 4, reply_arrives: true) }
+      expect staff().get("/displays?status=current").int_at("items.size") == 4
+    }
     :pass(span) => wait(1m * min(span.minutes, 50))
     :cut_power => {
       power_loss()
       start([])
-      for edit board in @boards {
-        if board.latest != board.saved { board.is_misremembered = true }
-        board.latest = board.saved
-      }
+      for edit board in @boards { board.latest = board.saved }
     }
   }
 }
@@ -299,8 +298,8 @@ fn Railway.compare(edit self) {
     expect status == board.status(wanted, now)
 
     // Whatever the rule for a status is, a display that's called current really has these pages,
-    // and none has expired. NOTES.md has the one exception as an open question.
-    if status == "current" and not board.is_misremembered {
+    // and none has expired.
+    if status == "current" {
       expect board.held is some((held, lines))
         and lines == wanted
         and held.pages.all(page => now < page.expires_at)
@@ -340,6 +339,17 @@ test "displays and staff are told what a plain model says" (actions: Actions) {
   play(actions)
 }
 
+// Generated days seldom do this much to one display within a minute.
+test "any three things that follow an urgent notice go as the model says" {
+  set_time_limit(5m)
+  events = List<Action>.filled_by(3, _ => {
+    each(:poll(1), :lose_reply(1), :poll_on_full_disk(1), :withdraw(0), :cut_power)
+  })
+
+  before: List<Action> = [:poll_everywhere, :post(:oji, 1, true, none)]
+  play(before + events + [:poll_everywhere])
+}
+
 // Generated days are seldom this busy at one platform.
 test "a bad day at one platform goes as the model says" {
   set_time_limit(2m)
@@ -367,6 +377,7 @@ test "a bad day at one platform goes as the model says" {
     :move(2, 1),
     :poll_everywhere,
     :lose_replies_for(:medium),
+    :poll_everywhere,
     :post(:oji, 1, true, none),
     :poll_on_full_disk(1),
     :withdraw(2),
