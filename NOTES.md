@@ -11,9 +11,6 @@
   one page, in the middle of a word if it must be. If a page can't hold it, the departure is refused
   when it's entered, or the display when it's registered. Every display at the station counts, so
   that a platform change is never refused.
-- **May a restart forget a poll that the disk couldn't save?** It does here. Staff then see the poll
-  before it, so a display with a withdrawn notice can be current for up to a minute, and then just
-  out of contact. The other way is to call no display current until it has polled since the start.
 - **Should a display's polls be limited?** They aren't here, so whoever takes a display's token can
   poll as fast as they like, and each poll is a write to the disk.
 
@@ -24,9 +21,12 @@
 4. Every urgent notice appears in both languages within one cycle.
 5. A display that loses contact doesn't go on showing a train that has left or a notice that has
    ended. Every page has an expiry and a fallback.
-6. Staff are never told that a display is current while its last recorded poll leaves that in doubt.
+6. A display that's called current really has the pages that it should, unexpired, whatever replies
+   were lost and whatever the disk or a restart did.
 7. Only dispatchers and admins change what passengers are told.
 8. A text's four wordings always come from one request.
+9. A display that polls as README.md says, and gets its replies, is current by its second poll after
+   any change or restart.
 
 ## Other rules
 - A cycle has urgent notices, then trains, then other notices. Newer notices come first, and each

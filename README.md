@@ -61,8 +61,12 @@ A display's status is the first of these that applies:
 - `superseded`: what it last said it was showing, or was last sent, isn't what it should show now.
 - `out_of_contact`: it hasn't polled for a minute, or its latest poll's `last_reply_at` is over a
   minute before that poll, or is after it.
-- `unconfirmed`: it has never polled, or its latest poll had no `showing` or no `last_reply_at`.
+- `unconfirmed`: it hasn't polled since the service started, or its latest poll had no `showing` or
+  no `last_reply_at`.
 - `current`.
+
+A restart forgets the polls that a failing disk couldn't save. After such a restart, a display with
+superseded pages may be listed only as `unconfirmed` or `out_of_contact`.
 
 ## What a display does
 A poll's reply has a `version`, an `urgent_version`, `issued_at`, `next_poll_at`, `cycle_seconds`,

@@ -17,10 +17,12 @@ pub type Status = current | superseded | out_of_contact | unconfirmed
 
 const longest_silence = poll_interval * 4
 
-// `wanted` is the version that the display would be sent now.
-pub fn status(latest: Contact?, wanted: Version, now: Moment) -> Status {
+// `wanted` is the version that the display would be sent now. If `latest` is from before the
+// service started, there may have been later polls that the disk couldn't save.
+pub fn status(latest: Contact?, is_since_start: Bool, wanted: Version, now: Moment) -> Status {
   claim (result is :current)
     == (latest is some(contact)
+      and is_since_start
       and contact.showing == wanted
       and contact.sent == wanted
       and contact.polled_at - 1m <= now <= contact.polled_at + 1m
@@ -50,5 +52,5 @@ pub fn status(latest: Contact?, wanted: Version, now: Moment) -> Status {
     return :out_of_contact
   }
 
-  if last.showing is none { :unconfirmed } else { :current }
+  if last.showing is none or not is_since_start { :unconfirmed } else { :current }
 }

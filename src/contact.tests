@@ -6,7 +6,8 @@ const wanted: Version = "0123456789abcdef0123456789abcdef"
 fn status_after(silence: Duration, reply_age: Duration?, showing: Version? = wanted) -> Status {
   polled_at = at("18:00")
   last_reply_at: Time? = if reply_age is some(age) { polled_at - age } else { none }
-  status(Contact { polled_at, showing, sent: wanted, last_reply_at }, wanted, polled_at + silence)
+  latest = Contact { polled_at, showing, sent: wanted, last_reply_at }
+  status(latest, is_since_start: true, wanted, polled_at + silence)
 }
 
 test "a display's last reply may be from no time to exactly a minute before its poll" {

@@ -72,6 +72,7 @@ data Board {
   held: (Cycle, List<Line>)? = none,
   latest: Report? = none,
   saved: Report? = none,  // what `latest` goes back to if the power is cut
+  has_polled_since_start: Bool = false,
   history: List<(Cycle, List<Line>)> = [],
 }
 
@@ -154,6 +155,7 @@ fn Board.status(self, wanted: List<Line>, now: Moment) -> Text {
     return "out_of_contact"
   }
 
+  if not @has_polled_since_start { return "unconfirmed" }
   if latest.said is none or latest.replied_at is none { "unconfirmed" } else { "current" }
 }
 
@@ -182,6 +184,7 @@ fn Railway.poll(
   sent = poll_saying(board.client, board.held?.0.version, replied_at)
   expect_lines(sent, wanted)
   board.latest = Report { at: sent.issued_at, said: board.held?.1, replied_at, sent: wanted }
+  board.has_polled_since_start = true
   if is_saved { board.saved = board.latest }
   if reply_arrives { board.held = (sent, wanted) }
 }
@@ -258,7 +261,10 @@ fn Railway.take_action(edit self, action: Action, step: Int) {
     :cut_power => {
       power_loss()
       start([])
-      for edit board in @boards { board.latest = board.saved }
+      for edit board in @boards {
+        board.latest = board.saved
+        board.has_polled_since_start = false
+      }
     }
   }
 }

@@ -61,9 +61,10 @@ fn list(_: Staff, request: Request, search: Search) -> Listing<Report> {
 fn report_on(state: State, key: Key, setup: Setup, recent: Contact?, now: Moment) -> Report {
   spec latest_poll = recent else state.contacts.row(key)
 
-  // Current means that the display lately said it had, and was sent, what a poll would get now.
+  // Current means that the display lately said it had, and was sent, what a poll would get now. A
+  // poll that's known only from the disk is never enough.
   claim if result.status is :current and state.displays.row(key)?.setup == setup {
-    latest_poll is some(latest)
+    recent is some(latest)
       and latest.polled_at - 1m <= now <= latest.polled_at + 1m
       and latest.showing == latest.sent
       and latest.sent == state.cycle_for(key, latest.showing, now).version
@@ -91,7 +92,7 @@ fn report_on(state: State, key: Key, setup: Setup, recent: Contact?, now: Moment
     station,
     id,
     setup: format.Flat(setup),
-    status: contact.status(latest, should_show, now),
+    status: contact.status(latest, is_since_start: recent is not none, should_show, now),
     showing: latest?.showing,
     should_show,
     last_poll_at: latest?.polled_at,

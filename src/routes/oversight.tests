@@ -1,6 +1,6 @@
 import tasks
 import server/scenarios {
-  DiskFault, TestClient, kill, minute, power_loss, set_disk_fault, start, wait,
+  DiskFault, TestClient, kill, minute, move_clock, power_loss, set_disk_fault, start, wait,
 }
 import /src/cycle { Cycle }
 import /src/samples { earthquake, notice_of, train }
@@ -43,6 +43,7 @@ test "a change supersedes just the displays that it's for, and a restart doesn't
     path = enter(train("18:30", "1"))
     for platform in ["1", "2", "3"] { _ = catch_up(install("p{platform}", [platform])) }
     _ = dispatcher().patch(path, `{"platform":"3"}`)
+    expect staff().get("/displays?status=current").text_at("items.0.id") == "p2"
     kill()
     start([])
 
@@ -51,8 +52,41 @@ test "a change supersedes just the displays that it's for, and a restart doesn't
     expect first.text_at("items.0.id") == "p1"
     second = staff().get("{search}&from={first.text_at("next")}")
     expect second.text_at("items.0.id") == "p3" and second.json_at("next") == "null"
-    expect staff().get("/displays?status=current").text_at("items.0.id") == "p2"
+    expect staff().get("/displays?status=unconfirmed").text_at("items.0.id") == "p2"
     expect staff().get("/displays?station=uneo").status() == 404
+  })
+}
+
+test "after a restart, a display is unconfirmed until it polls" {
+  with_ueno(() => {
+    (small, big) = (install("small", ["1"]), install("big", ["1"], columns: 48))
+    _ = enter(train("18:30", "1"))
+    (big_held, small_held) = (catch_up(big), catch_up(small))
+    before = staff().get("/displays").body
+    kill()
+    start([])
+    expect staff().get("/displays").body == before.replace(`"current"`, `"unconfirmed"`)
+    expect staff().get("/displays?status=unconfirmed").int_at("items.size") == 2
+
+    _ = poll(small, small_held)
+    expect staff().get("/displays?status=current").text_at("items.0.id") == "small"
+    wait(big_held.issued_at + 61s - Clock.now())
+    expect staff().get("/displays?status=out_of_contact").text_at("items.0.id") == "big"
+  })
+}
+
+test "setting the clock back doesn't change which displays have polled since the start" {
+  with_ueno(() => {
+    display = install("one", ["1"])
+    held = catch_up(display)
+    kill()
+    move_clock(-30s)
+    start([])
+    expect first_status() == "unconfirmed"
+
+    move_clock(-1h)
+    _ = poll(display, poll(display, held))
+    expect first_status() == "current"
   })
 }
 
