@@ -85,14 +85,17 @@ def add_moved_train(number):
         "delay_minutes": 1440,
     }
     added = call("POST", f"{STATION}/departures", train, 201)
-    call("PATCH", f"{STATION}/departures/{added['id']}", {"platform": PLATFORMS[number % 100 - 1]})
+    moved = dict(train, platform=PLATFORMS[number % 100 - 1])
+    call("PATCH", f"{STATION}/departures/{added['id']}", moved)
 
 
 def add_notice(number):
     """It names about as many platforms as a request's body can hold."""
     elsewhere = [{"station": f"s{i}", "platforms": PLATFORMS[:75]} for i in range(499)]
     places = [{"station": "tokyo"}] + elsewhere
-    call("POST", "/notices", {"urgent": number < 20, "places": places, "text": LONGEST}, 201)
+    notice = {"urgent": number < 20, "places": places, "text": LONGEST}
+    added = call("POST", "/notices", notice, 201)
+    call("PATCH", f"/notices/{added['id']}", notice)
 
 
 def fill():
@@ -127,6 +130,14 @@ def check_poll(display):
     assert changes == (TRAINS // 50 if "platforms" in setup else TRAINS), changes
 
 
+def catch_up(display):
+    _, token = display
+    held = call("POST", "/poll", {}, token=token)
+    report = {"showing": held["version"], "last_reply_at": held["issued_at"]}
+    call("POST", "/poll", report, token=token)
+    return held["issued_at"]
+
+
 server = start()
 try:
     displays = timed("filling the station", fill)
@@ -136,8 +147,9 @@ try:
     timed("polling the smallest display", lambda: check_poll(displays[0]))
     timed("polling the largest display", lambda: check_poll(displays[1]))
     timed("polling 20 others", lambda: [check_poll(display) for display in displays[2:22]])
+    replied_at = timed("catching one up", lambda: catch_up(displays[2]))
     search = timed("searching 500 displays", lambda: call("GET", "/displays?status=current"))
-    assert search["items"] == []
+    assert [(it["id"], it["last_reply_at"]) for it in search["items"]] == [("d2", replied_at)]
     timed("saving the station", lambda: call("PUT", STATION, {"platforms": PLATFORMS}))
     timed("saving a display", lambda: call("PUT", f"{STATION}/displays/d0", displays[0][0]))
     for path in (f"{STATION}/departures", "/notices", "/stations"):
