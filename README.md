@@ -36,6 +36,9 @@ Set up a display, enter a train, move it to another platform, and poll as the di
     curl -s 127.0.0.1:8080/poll -H "Authorization: Bearer $TOKEN" --json '{}'
     api GET '/displays?station=ueno'
 
+Data from before polls had a `last_reply_at` still opens, but displays are `unconfirmed` at best
+until they send one. Once one has, a build from before then refuses the data, so keep a backup.
+
 ## Routes
 Bodies are JSON, and times are RFC 3339. A *text* has a `long` and a `short` wording under each of
 `ja` and `en`, as above. A PATCH has only the fields that change, but a text in it needs all four
@@ -111,9 +114,11 @@ Proved for every input, from the stored rows to the cycle that's worked out for 
 - Two cycles have the same `version` just if their pages and the display's size are the same, and
   the same `urgent_version` just if their urgent pages and that size are. A page here is its rows,
   kind, language and end. This takes as given that SHA-256's first 128 bits don't collide.
-- A display is reported as current only if its recorded poll is within a minute of now, and both the
-  version that it reported and the one that it was sent are the one that a poll would get now. If it
-  was sent another, it's reported as superseded.
+- A display is reported as current only if it has a poll in the service's memory, and not just on
+  disk, that's within a minute of now, and both the version that it reported and the one that it was
+  sent are the one that a poll would get now. If it was sent another, it's reported as superseded.
+- A current display's `last_reply_at` is at most a minute before that poll, and not after it. In a
+  reply that was issued then, with the pages that the display should have, no page has expired.
 
 Where the proofs stop:
 - "Whole" leaves out spaces, which are dropped where a row breaks. Times are before the year 10000.
@@ -123,12 +128,14 @@ Where the proofs stop:
   again. After an upgrade that counts a character as wider, PUT each display again, which checks
   them. Until a train that no longer fits is reworded, it runs on to a second page, and can't be
   moved, delayed or cancelled.
+- A status takes the display's word for which reply it has.
 - The urgent promise also needs a display to keep its place, as described above.
 
 Only tested:
 - The handlers, which store what was asked, send the cycle as JSON and record the poll, in memory
   and on disk. src/railway.tests compares them with a plain model on generated days, with lost
   replies, a full disk and power cuts. Other tests have a display's polls overlap on a failing disk.
+- That a display that gets its replies is current by its second poll after a change or a restart.
 - That a PATCH changes all four of a text's wordings or none, with every subset of them.
 - The choice of the next trains and of wordings, and where rows break.
 - The words for a delay or for an unchanged platform, the fallbacks' words, ordinary notices, and the
