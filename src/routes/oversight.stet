@@ -66,6 +66,8 @@ fn report_on(state: State, key: Key, setup: Setup, recent: Contact?, now: Moment
   claim if result.status is :current and state.displays.row(key)?.setup == setup {
     recent is some(latest)
       and latest.polled_at - 1m <= now <= latest.polled_at + 1m
+      and latest.last_reply_at is some(replied_at)
+      and replied_at <= latest.polled_at <= replied_at + 1m
       and latest.showing == latest.sent
       and latest.sent == state.cycle_for(key, latest.showing, now).version
   }
