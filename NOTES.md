@@ -1,10 +1,13 @@
 # Notes
 
 ## Open questions
-- **What if a poll that a display gave up on reaches the service after its next one?** It's taken as
-  the latest here, since it looks just like a retry after a lost reply. If the pages changed and
-  changed back while it was on its way, and the display then falls silent, it's wrongly current for
-  up to a minute. Telling the two apart would take a counter in each poll.
+- **Does `"held": false` get 409 for an overdue train that isn't held?** Here it gets 200, since it
+  releases nothing. It does get 409 if the rest of the PATCH would hold the train, by moving it to a
+  suspended platform or by undoing what ended its hold. In a POST it's just the default.
+- **What does `"held": true` do once a train's day is up?** Here it's accepted, and the reply says
+  `"held": false`, since the hold has ended at once.
+- **Does `"platforms": []` suspend or resume every platform?** Here it changes none, though it means
+  all of them for a display or a notice, so that an empty selection can't release a station's trains.
 
 ## What must always hold
 1. No row is wider than its display, and no page is taller.
@@ -12,13 +15,18 @@
 3. A platform change appears on both the old and the new platforms.
 4. Every urgent notice appears in both languages within one cycle.
 5. A display that loses contact doesn't go on showing a train that has left or a notice that has
-   ended. Every page has an expiry and a fallback.
+   ended. Every page has an expiry and a fallback. A held train has no time to leave at, so its page
+   lasts the usual three minutes, even if it leaves meanwhile.
 6. A display that's called current really has the pages that it should, unexpired, whatever replies
    were lost and whatever the disk or a restart did.
 7. Only dispatchers and admins change what passengers are told.
 8. A text's four wordings always come from one request.
 9. A display that polls as README.md says, and gets its replies, is current by its second poll after
    any change or restart.
+10. A held train counts as gone only after a dispatcher says that it has left, cancels it, deletes it
+    or lets it run before it's overdue, or once its day is up.
+11. Every train on a suspended platform is held, cancelled or gone.
+12. No display is sent a held train as on time, or with a delay in minutes.
 
 ## Other rules
 - A cycle has urgent notices, then trains, then other notices. Newer notices come first, and each
@@ -28,8 +36,27 @@
 - Trains and platform changes appear from three hours before the train's timetabled time.
 - A display lists as many of its next running trains as it has rows, and at least two. Up to as many
   cancelled trains that come before the last of those are listed too, and so is every moved train.
-- Trains are in the order that they'll leave, under their timetabled time in Japan. One is taken to
-  have gone a minute after its time plus its delay, so a held train's delay has to be kept up to date.
+- Trains are in the order that they'll leave, under their timetabled time in Japan.
+- Held trains don't count as running. They follow all the others, in timetable order and then in the
+  order of entry. A display lists the first of those on its own platforms, as many as it has rows
+  and at least two, and also every moved one.
+- A held train keeps its platform remark. In place of any delay it says 発車時刻未定 or "Delayed, time
+  unknown", and in short 時刻未定 or "Delayed".
+- A train is overdue from a minute after its time plus its delay, and has then gone unless it's held.
+  Any train has gone once `departed` is set.
+- Holding a train that has dropped off brings it back, and changing its time or delay leaves it held.
+  `"held": true` gets 409 if the train would also be cancelled or departed.
+- A held train that's cancelled goes five minutes later, or when it's overdue if that's later.
+- `"held": false` gets 409 if it would leave a held train overdue or on a suspended platform, unless
+  the PATCH also cancels it or sets `departed`.
+- A held train has gone a day after its timetabled time. A new time doesn't then renew its hold.
+- If a departure or cancellation that ended a hold is undone, and the train is overdue, it's held as
+  it was before. If it isn't overdue, that hold is over, even if it was a dispatcher's.
+- A suspended platform holds each train that hasn't gone and isn't cancelled, even one that's entered,
+  moved or reinstated there later. It brings back none that has gone, or that's entered overdue.
+- Such a train is released when its platform resumes or it's moved to one that isn't suspended, unless
+  it's overdue or a dispatcher held it. Resuming a platform that isn't suspended releases nothing.
+- Saving a station keeps its suspensions, and a platform that it adds isn't suspended.
 - A departure is deleted a day after it has gone, and a notice when it ends.
 - A train that's moved twice appears on all three platforms. One that's moved back is still marked
   as changed. To correct a mistyped platform without announcing it, delete the train and re-enter it.
@@ -48,9 +75,11 @@
   → ※ × ° ¥.
 - A wording has up to 300 characters, with no line breaks, invisible characters or combining marks.
 - If a display's polls overlap, its latest is the last that the service began, whichever ends last.
+  That holds even of one that the display gave up on, and that arrives after its next.
 - A null `last_reply_at` is the same as none. One outside the years 0 to 9999 in UTC isn't a time.
 - Polls aren't limited, and wait for a slow disk. If it fails, they're still answered, so `/healthz`
   stays 200. Until a restart, staff are told just what they would be if it worked.
-- A platform can't be removed while a departure, a notice or a display names it. Stations stay.
+- A platform can't be removed while it's suspended, or a departure, a notice or a display names it.
+  Stations stay.
 - A station has at most 100 platforms, 500 displays, 10,000 departures, 20 urgent notices and 20
   others. A notice is for at most 500 stations, and a delay is at most a day.
