@@ -16,7 +16,7 @@ pub type Time = Moment
 
 pub type DelayMinutes = Int where 0 <= it <= 1_440
 
-// All that a dispatcher may set.
+// What passengers are told of a train, as a dispatcher sets it.
 pub data Details is Json {
   time: Time,  // as in the timetable
   platform: Platform,
@@ -26,7 +26,7 @@ pub data Details is Json {
   cancelled: Bool = false,
 }
 
-// The details that a dispatcher changes. Each one that's given is replaced whole.
+// What a dispatcher changes. Each field that's given is replaced whole.
 pub data Amendment {
   time: Time? = none,
   platform: Platform? = none,
@@ -34,6 +34,7 @@ pub data Amendment {
   service: Bilingual?? = none,  // A null removes it.
   delay_minutes: DelayMinutes? = none,
   cancelled: Bool? = none,
+  departed: Bool? = none,
 }
 
 pub Amendment is Json { null_is_none = false }
@@ -51,7 +52,11 @@ pub fn Amendment.applied_to(self, details: Details) -> Details {
 
 // `former_platforms` has every platform that the train was moved from, since people may still be
 // waiting at any of them.
-pub data Departure { details: Details, former_platforms: List<Platform> = [] }
+pub data Departure {
+  details: Details,
+  former_platforms: List<Platform> = [],
+  departed_at: Moment? = none,  // when a dispatcher said that it had left
+}
 
 pub fn Departure.amend(edit self, details: Details) {
   claim @details == details
@@ -65,6 +70,8 @@ pub fn Departure.amend(edit self, details: Details) {
   @details = details
 }
 
+pub fn Departure.has_departed(self) -> Bool { @departed_at is not none }
+
 // This stays true of a train that's moved back, since it was announced elsewhere in between.
 pub fn Departure.has_moved(self) -> Bool { not @former_platforms.is_empty() }
 
@@ -75,16 +82,23 @@ pub fn Departure.concerns(self, platform: Str) -> Bool {
 pub fn Departure.expected(self) -> Moment { @details.time + 1m * @details.delay_minutes }
 
 // The 10:05 is shown until 10:06.
-pub fn Departure.gone_at(self) -> Moment {
+pub fn Departure.overdue_at(self) -> Moment {
   claim result.micros() == @details.time.micros() + (@details.delay_minutes + 1) * 60_000_000
 
   @expected() + 1m
 }
 
-pub fn Departure.is_upcoming(self, now: Moment) -> Bool {
-  claim result == (@details.time - now <= 3h and now < @gone_at())
+pub fn Departure.gone_at(self) -> Moment {
+  if @departed_at is some(left) { min(left, @overdue_at()) } else { @overdue_at() }
+}
 
-  @details.time - lookahead <= now < @gone_at()
+// A train that has departed stays gone, even if the clock is set back.
+pub fn Departure.has_gone(self, now: Moment) -> Bool { @has_departed() or @gone_at() <= now }
+
+pub fn Departure.is_upcoming(self, now: Moment) -> Bool {
+  claim result == (@details.time - now <= 3h and now < @gone_at() and @departed_at is none)
+
+  @details.time - lookahead <= now and not @has_gone(now)
 }
 
 // A train is kept for as long as it could still be reported late.

@@ -7,6 +7,7 @@ import server/jobs
 import server/verbs { Verbs }
 import /src/access { Dispatcher, Staff }
 import /src/departure { Amendment, Departure, Details }
+import /src/dispatch
 import /src/state { database, State }
 import /src/station { Platform }
 import ./paging { Listing, Wanted }
@@ -25,9 +26,12 @@ pub fn add_routes(edit router: http.Router<Text>) {
   })
 }
 
+data NewDeparture is Json { details: format.Flat<Details>, departed: Bool = false }
+
 data DepartureView is Json {
   id: Text,
   details: format.Flat<Details>,
+  departed: Bool,
   former_platforms: List<Platform>,
 }
 
@@ -35,6 +39,7 @@ fn view(id: Str, departure: Departure) -> DepartureView {
   DepartureView {
     id,
     details: format.Flat { value: departure.details },
+    departed: departure.has_departed(),
     former_platforms: departure.former_platforms,
   }
 }
@@ -47,10 +52,12 @@ fn list(_: Staff, request: Request, station: Str, wanted: Wanted) -> Listing<Dep
   })
 }
 
-fn create(by: Dispatcher, request: Request, station: Str, details: Details) -> Response {
+fn create(by: Dispatcher, request: Request, station: Str, new: NewDeparture) -> Response {
   database.write(request, by.caller, (state, tx) => {
     _ = error.found(state.stations.get(station))
-    (id, departure) = (tx.new_id(), Departure { details })
+    asked = Amendment { departed: new.departed }
+    departure = dispatch.amended(Departure { details: new.details.value }, asked, tx.now)
+    id = tx.new_id()
     check_departure(state, station, departure)
     state.departures.insert((station, id), departure)
     http.json_of(201, view(id, departure))
@@ -66,9 +73,9 @@ fn amend(
   id: Str,
   patch: http.Later<Amendment>,
 ) -> Response {
-  database.write(request, by.caller, (state, _) => {
-    var departure = error.found(state.departures.get((station, id)))
-    departure.amend(patch.read().applied_to(departure.details))
+  database.write(request, by.caller, (state, tx) => {
+    was = error.found(state.departures.get((station, id)))
+    departure = dispatch.amended(was, patch.read(), tx.now)
     check_departure(state, station, departure)
     state.departures.put((station, id), departure)
     http.json_of(200, view(id, departure))

@@ -1,5 +1,5 @@
 import tasks
-import server/scenarios { hour, wait }
+import server/scenarios { hour, move_clock, wait }
 import /src/samples { bilingual, haneda, narita, train }
 import /src/scenes { admin, dispatcher, enter, install, poll, staff, with_ueno }
 
@@ -33,6 +33,7 @@ test "a bad amendment changes nothing" {
       `{"delay_minutes":1441}`,
       `{"time":"18:05"}`,
       `{"cancelled":null}`,
+      `{"departed":null}`,
       `{"destination":null}`,
       `{"destination":{"en":{"short":""}}}`,
       `{"destination":{"ja":{"long":"大井","short":"大井"},"en":{"long":"Oi","short":""}}}`,
@@ -125,5 +126,50 @@ test "a platform can't be removed until its trains are forgotten, a day after th
     wait(hour)
     expect staff().get(departures).int_at("items.size") == 0
     expect admin().put("/stations/ueno", `{"platforms":["1","2"]}`).status() == 200
+  })
+}
+
+// A new departure's body, with more fields at its end.
+fn body_with(clock: Str, more: Str) -> Text {
+  json.encode(train(clock, "1").details).trim_suffix("}") + ",{more}}"
+}
+
+test "a bad field in a new departure is named" {
+  with_ueno(() => {
+    (field, value) = each(("departed", "null"), ("left", "true"), ("service", "3"))
+    refused = dispatcher().post(departures, body_with("18:05", "\"{field}\":{value}"))
+    expect refused.status() == 400 and refused.text_at("field") == field
+  })
+}
+
+test "a train that has departed has gone at once, until that's undone" {
+  with_ueno(() => {
+    display = install("one", ["1"])
+    early = dispatcher().post(departures, body_with("18:10", `"departed":true`))
+    expect early.json_at("departed") == "true"
+    path = enter(train("18:30", "1"))
+    expect poll(display).pages[0].rows == ["18:30 東京"]
+
+    expect dispatcher().patch(path, `{"departed":true}`).json_at("departed") == "true"
+    expect dispatcher().patch(path, `{"delay_minutes":0}`).json_at("departed") == "true"
+    move_clock(-10m)
+    expect poll(display).pages[0].kind is :no_departures
+
+    expect dispatcher().patch(path, `{"departed":false}`).json_at("departed") == "false"
+    expect poll(display).pages[0].rows == ["18:30 東京"]
+  })
+}
+
+test "a train is forgotten a day after it was first said to have departed" {
+  with_ueno(() => {
+    path = enter(train("23:00", "1"))
+    for _ in 0..2 {
+      expect dispatcher().patch(path, `{"departed":true}`).status() == 200
+      wait(11 * hour)
+    }
+
+    expect staff().get(departures).int_at("items.size") == 1
+    wait(3 * hour)
+    expect staff().get(departures).int_at("items.size") == 0
   })
 }
