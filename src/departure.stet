@@ -7,6 +7,11 @@ import ./wording { Bilingual }
 // A row has a time and no date, so a train isn't shown any earlier than this.
 pub const lookahead = 3h
 
+const longest_hold = 24h
+
+// How long those who were waiting for a held train are told that it's cancelled.
+const cancellation_shown_for = 5m
+
 // Japan has one time zone, and no summer time.
 const japan_offset = 9h
 
@@ -50,12 +55,19 @@ pub fn Amendment.applied_to(self, details: Details) -> Details {
   }
 }
 
+pub type Holder = dispatcher | suspension
+
+// A hold that a departure or a cancellation ended is remembered, in case that's undone. One whose
+// day is up stays `on`, since nothing is saved at that moment.
+pub type Hold = on(Holder) | ended(Holder, cancelled_at: Moment?)
+
 // `former_platforms` has every platform that the train was moved from, since people may still be
 // waiting at any of them.
 pub data Departure {
   details: Details,
   former_platforms: List<Platform> = [],
   departed_at: Moment? = none,  // when a dispatcher said that it had left
+  hold: Hold? = none,
 }
 
 pub fn Departure.amend(edit self, details: Details) {
@@ -88,12 +100,25 @@ pub fn Departure.overdue_at(self) -> Moment {
   @expected() + 1m
 }
 
+pub fn Departure.is_overdue(self, now: Moment) -> Bool { @overdue_at() <= now }
+
 pub fn Departure.gone_at(self) -> Moment {
-  if @departed_at is some(left) { min(left, @overdue_at()) } else { @overdue_at() }
+  by_the_clock = match @hold {
+    some(:on(_)) => @details.time + longest_hold
+    some(:ended(_, some(cancelled_at))) => max(cancelled_at + cancellation_shown_for, @overdue_at())
+    else => @overdue_at()
+  }
+
+  if @departed_at is some(left) { min(left, by_the_clock) } else { by_the_clock }
 }
 
 // A train that has departed stays gone, even if the clock is set back.
 pub fn Departure.has_gone(self, now: Moment) -> Bool { @has_departed() or @gone_at() <= now }
+
+// Whether the train is held for as long as it hasn't gone.
+pub fn Departure.is_on_hold(self) -> Bool { @hold is some(:on(_)) and not @details.cancelled }
+
+pub fn Departure.is_held(self, now: Moment) -> Bool { @is_on_hold() and not @has_gone(now) }
 
 pub fn Departure.is_upcoming(self, now: Moment) -> Bool {
   claim result == (@details.time - now <= 3h and now < @gone_at() and @departed_at is none)

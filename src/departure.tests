@@ -1,4 +1,4 @@
-import ./samples { at, delayed, moved, train }
+import ./samples { at, delayed, held, moved, train }
 
 test "a train remembers each platform that it was moved from" {
   expect not moved(train("18:05", "1"), "1").has_moved()
@@ -12,6 +12,16 @@ test "a train is upcoming from three hours before its time until a minute after 
   late = delayed(train("18:05", "1"), 10)
   expect not late.is_upcoming(at("15:05") - 1ms) and late.is_upcoming(at("15:05"))
   expect late.is_upcoming(at("18:16") - 1ms) and not late.is_upcoming(at("18:16"))
+}
+
+test "a held train is upcoming from three hours before its time until a day after it" {
+  waiting = held(delayed(train("18:05", "1"), each(0, 1_440)))
+  expect not waiting.is_upcoming(at("15:05") - 1ms) and waiting.is_upcoming(at("15:05"))
+
+  end = at("18:05") + 24h
+  expect waiting.is_upcoming(end - 1ms) and waiting.is_held(end - 1ms)
+  expect waiting.has_gone(end) and not waiting.is_held(end)
+  expect waiting.forgotten_at() == end + 24h
 }
 
 test "times are shown as in Japan" {

@@ -27,7 +27,8 @@ fn serves(setup: Setup, platform: Platform) -> Bool {
 }
 
 // Returns the next few trains, the cancelled ones among them, and every platform change, in the
-// order that they leave. Cancelled and moved trains don't use up the room for those that run here.
+// order that they leave. Then come the held trains, which are picked in the same way but apart, so
+// that neither kind hides the other.
 pub fn pick_trains(setup: Setup, trains: [Departure], now: Moment) -> List<Departure> {
   claim every train in trains {
     if train.has_moved() and train.is_upcoming(now) and is_or_was_here(setup, train) {
@@ -43,10 +44,25 @@ pub fn pick_trains(setup: Setup, trains: [Departure], now: Moment) -> List<Depar
     result.size > 0
   }
 
-  wanted = max(setup.rows, 2)
-  candidates =
-    trains.filter(train => may_matter(setup, train, now)).sorted_by(train => train.expected())
+  timed = trains
+    .filter(train => may_matter(setup, train, now) and not train.is_on_hold())
+    .sorted_by(train => train.expected())
+  held = trains
+    .filter(train => may_matter(setup, train, now) and train.is_on_hold())
+    .sorted_by(train => train.details.time)
+  first_and_moved(setup, timed) + first_and_moved(setup, held)
+}
 
+// Cancelled and moved trains don't use up the room for those that run here.
+fn first_and_moved(setup: Setup, candidates: [Departure]) -> List<Departure> {
+  claim every train in candidates {
+    if train.has_moved() { result.has(train) }
+  }
+
+  claim every train in result { candidates.has(train) }
+  claim if any train in candidates { leaves_from_here(setup, train) } { result.size > 0 }
+
+  wanted = max(setup.rows, 2)
   var picked = List<Departure>(), running = 0, cancelled = 0
   for at, train in candidates {
     invariant picked.size > 0

@@ -1,4 +1,4 @@
-import ./samples { at, cancelled, delayed, earthquake, moved, notice_of, train }
+import ./samples { at, cancelled, delayed, earthquake, held, moved, notice_of, train }
 import ./station { Platforms }
 
 fn two_rows_at(platforms: Platforms) -> Setup { Setup { platforms, columns: 24, rows: 2 } }
@@ -49,6 +49,40 @@ test "a platform change appears on each platform, however many trains come first
 test "trains that were moved away don't hide those that leave from here" {
   trains = [moved(train("18:01", "1"), "2"), moved(train("18:02", "1"), "2"), train("18:30", "1")]
   expect picked(["1"], trains) == "18:01 18:02 18:30"
+}
+
+test "held trains follow the others in timetable order, and neither kind hides the other" {
+  trains = [
+    held(train("17:50", "1")),
+    held(delayed(train("17:30", "1"), 90)),
+    held(train("17:40", "1")),
+    held(train("21:01", "2")),
+    train("18:30", "1"),
+    train("18:40", "1"),
+    train("18:50", "1"),
+  ]
+
+  expect picked(["1"], trains) == "18:30 18:40 17:30 17:40"
+  expect picked(["2"], trains) == ""
+}
+
+test "every held train that has moved is listed, and counts only where it now is" {
+  trains = [
+    held(moved(train("17:10", "1"), "2")),
+    held(train("17:20", "2")),
+    held(train("17:25", "2")),
+    held(train("17:30", "1")),
+    held(train("17:40", "1")),
+    held(moved(train("17:50", "1"), "2")),
+  ]
+
+  expect picked(["1"], trains) == "17:10 17:30 17:40 17:50"
+  expect picked(["2"], trains) == "17:10 17:20 17:50"
+}
+
+test "held trains with the same time keep their order" {
+  trains = ["3", "1", "2"].map(platform => held(train("17:30", platform)))
+  expect pick_trains(two_rows_at([]), trains, at("18:00")) == trains[..2]
 }
 
 fn reaches(notice_platforms: Platforms, station: Str, platforms: Platforms) -> Bool {

@@ -48,6 +48,11 @@ pub fn cancelled(take departure: Departure) -> Departure {
   departure
 }
 
+pub fn held(take departure: Departure) -> Departure {
+  departure.hold = :on(:dispatcher)
+  departure
+}
+
 pub fn earthquake() -> Bilingual {
   bilingual(
     "地震が発生しました。係員の指示に従って避難してください。",

@@ -227,13 +227,27 @@ fn remarks_on(train: Departure, language: Language, length: Length, names_platfo
   }
 
   minutes = train.details.delay_minutes
-  delay = if minutes > 0 { lateness(language, length, minutes) } else { "" }
+  delay: Text = if train.is_on_hold() {
+    time_unknown(language, length)
+  } else if minutes > 0 {
+    lateness(language, length, minutes)
+  } else {
+    ""
+  }
+
   spaced(platform.char_list(), delay.char_list())
 }
 
 table cancellation(language: Language) -> Str {
   :ja => "運休"
   :en => "Cancelled"
+}
+
+table time_unknown(language: Language, length: Length) -> Str {
+  :ja | :long  => "発車時刻未定"
+  :ja | :short => "時刻未定"
+  :en | :long  => "Delayed, time unknown"
+  :en | :short => "Delayed"
 }
 
 fn platform_change(language: Language, length: Length, platform: Str) -> Text {

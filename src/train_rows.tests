@@ -1,5 +1,5 @@
 import ./cells { Columns, RowCount }
-import ./samples { bilingual, cancelled, delayed, moved, narita, train }
+import ./samples { bilingual, cancelled, delayed, held, moved, narita, train }
 
 fn drawn(
   departure: Departure,
@@ -51,6 +51,16 @@ test "remarks take another row, or else another page, and never the destination'
   expect drawn(moved(train("18:05", "1"), "3"), 16, 1) == "18:05 Tokyo|18:05 Now Plat.3"
   expect drawn(delayed(moved(express(), "3"), 5), 12, 3)
     == "18:05 Narita|Airport||18:05 Now|Plat.3 +5min"
+}
+
+test "a held train keeps its platform remark, and says that its time is unknown" {
+  waiting = held(delayed(train("18:05", "1"), each(0, 5)))
+  expect drawn(waiting, 33, 1) == "18:05 Tokyo Delayed, time unknown"
+  expect drawn(waiting, 23, 1, :ja) == "18:05 東京 発車時刻未定"
+  expect drawn(waiting, 22, 1, :ja) == "18:05 東京    時刻未定"
+  expect drawn(waiting, 26, 1, names_platform: true) == "18:05 Tokyo Plat.1 Delayed"
+  expect drawn(moved(waiting, "3"), 30, 1) == "18:05 Tokyo Now Plat.3 Delayed"
+  expect drawn(waiting, 14, 1) == "18:05 Tokyo|18:05 Delayed"
 }
 
 test "a page has to hold the time and the short destination" {
