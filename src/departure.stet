@@ -39,6 +39,7 @@ pub data Amendment {
   service: Bilingual?? = none,  // A null removes it.
   delay_minutes: DelayMinutes? = none,
   cancelled: Bool? = none,
+  held: Bool? = none,
   departed: Bool? = none,
 }
 
@@ -84,6 +85,10 @@ pub fn Departure.amend(edit self, details: Details) {
 
 pub fn Departure.has_departed(self) -> Bool { @departed_at is not none }
 
+pub fn Departure.is_still_to_run(self) -> Bool { not @details.cancelled and not @has_departed() }
+
+pub fn Departure.day_is_up(self, now: Moment) -> Bool { @details.time + longest_hold <= now }
+
 // This stays true of a train that's moved back, since it was announced elsewhere in between.
 pub fn Departure.has_moved(self) -> Bool { not @former_platforms.is_empty() }
 
@@ -103,13 +108,13 @@ pub fn Departure.overdue_at(self) -> Moment {
 pub fn Departure.is_overdue(self, now: Moment) -> Bool { @overdue_at() <= now }
 
 pub fn Departure.gone_at(self) -> Moment {
-  by_the_clock = match @hold {
-    some(:on(_)) => @details.time + longest_hold
+  unless_departed = match @hold {
+    some(:on(_)) | some(:ended(_, none)) => @details.time + longest_hold
     some(:ended(_, some(cancelled_at))) => max(cancelled_at + cancellation_shown_for, @overdue_at())
-    else => @overdue_at()
+    none => @overdue_at()
   }
 
-  if @departed_at is some(left) { min(left, by_the_clock) } else { by_the_clock }
+  if @departed_at is some(left) { min(left, unless_departed) } else { unless_departed }
 }
 
 // A train that has departed stays gone, even if the clock is set back.

@@ -4,7 +4,7 @@ import server/access_test { Customer }
 import server/request_search
 import server/scenarios { TestClient, wait }
 import ./samples { lift_closed, notice_of, train }
-import ./scenes { admin, announce, dispatcher, enter, install, poll, staff, with_ueno }
+import ./scenes { admin, announce, body_with, dispatcher, enter, install, poll, staff, with_ueno }
 
 with scenarios
 
@@ -13,6 +13,7 @@ with scenarios
 fn set_up(name: Str) -> Customer {
   display = install(name, ["1"])
   _ = dispatcher().patch(enter(train("18:30", "1")), `{"platform":"2"}`)
+  _ = dispatcher().post("/stations/ueno/departures", body_with("17:50", `"held":true`))
   _ = admin()
     .put("/stations/ueno/displays/{name}", `{"columns":32,"rows":3,"languages":["en","ja"]}`)
   _ = admin().put("/stations/oji", `{"platforms":["1","2"]}`)

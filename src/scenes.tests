@@ -5,6 +5,7 @@ import ./cycle { Cycle }
 import ./departure { Departure }
 import ./main
 import ./notice { Notice }
+import ./samples { train }
 import ./version { Version }
 
 const tokens: List<Text> = [
@@ -36,6 +37,11 @@ pub fn enter(departure: Departure) -> Text {
   reply = dispatcher().post("/stations/ueno/departures", json.encode(departure.details))
   expect reply.status() == 201
   "/stations/ueno/departures/{reply.text_at("id")}"
+}
+
+// The body of a new departure from platform 1, with more fields at its end.
+pub fn body_with(clock: Str, more: Str) -> Text {
+  json.encode(train(clock, "1").details).trim_suffix("}") + ",{more}}"
 }
 
 // Posts a notice, and returns its path.

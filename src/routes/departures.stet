@@ -10,7 +10,7 @@ import /src/departure { Amendment, Departure, Details }
 import /src/dispatch
 import /src/state { database, State }
 import /src/station { Platform }
-import ./paging { Listing, Wanted }
+import ./paging { Limit, Listing }
 
 pub fn add_routes(edit router: http.Router<Text>) {
   router.read("GET /stations/:station/departures", list)
@@ -26,41 +26,53 @@ pub fn add_routes(edit router: http.Router<Text>) {
   })
 }
 
-data NewDeparture is Json { details: format.Flat<Details>, departed: Bool = false }
+data Search is http.Query { held: Bool? = none, from: Text = "", limit: Limit = 50 }
+
+data NewDeparture is Json {
+  details: format.Flat<Details>,
+  held: Bool = false,
+  departed: Bool = false,
+}
 
 data DepartureView is Json {
   id: Text,
   details: format.Flat<Details>,
+  held: Bool,
   departed: Bool,
   former_platforms: List<Platform>,
 }
 
-fn view(id: Str, departure: Departure) -> DepartureView {
+fn view(id: Str, departure: Departure, now: Moment) -> DepartureView {
   DepartureView {
     id,
     details: format.Flat { value: departure.details },
+    held: departure.is_held(now),
     departed: departure.has_departed(),
     former_platforms: departure.former_platforms,
   }
 }
 
-fn list(_: Staff, request: Request, station: Str, wanted: Wanted) -> Listing<DepartureView> {
+fn list(_: Staff, request: Request, station: Str, search: Search) -> Listing<DepartureView> {
+  now = Clock.now()
   database.read(request, state => {
     _ = error.found(state.stations.get(station))
     rows = state.departures.all_by(it => it.by_time).under(station)
-    Listing.of(rows.page(wanted.from, wanted.limit, ((_, id), departure) => view(id, departure)))
+    Listing.of(rows.page(search.from, search.limit, ((_, id), departure) => {
+      is_wanted = search.held is none or search.held == departure.is_held(now)
+      if is_wanted { view(id, departure, now) } else { none }
+    }))
   })
 }
 
 fn create(by: Dispatcher, request: Request, station: Str, new: NewDeparture) -> Response {
   database.write(request, by.caller, (state, tx) => {
     _ = error.found(state.stations.get(station))
-    asked = Amendment { departed: new.departed }
+    asked = Amendment { held: if new.held { true } else { none }, departed: new.departed }
     departure = dispatch.amended(Departure { details: new.details.value }, asked, tx.now)
     id = tx.new_id()
     check_departure(state, station, departure)
     state.departures.insert((station, id), departure)
-    http.json_of(201, view(id, departure))
+    http.json_of(201, view(id, departure, tx.now))
   })
 }
 
@@ -78,7 +90,7 @@ fn amend(
     departure = dispatch.amended(was, patch.read(), tx.now)
     check_departure(state, station, departure)
     state.departures.put((station, id), departure)
-    http.json_of(200, view(id, departure))
+    http.json_of(200, view(id, departure, tx.now))
   })
 }
 

@@ -1,7 +1,7 @@
 import tasks
 import server/scenarios { hour, move_clock, wait }
 import /src/samples { bilingual, haneda, narita, train }
-import /src/scenes { admin, dispatcher, enter, install, poll, staff, with_ueno }
+import /src/scenes { admin, body_with, dispatcher, enter, install, poll, staff, with_ueno }
 
 with scenarios
 
@@ -33,6 +33,7 @@ test "a bad amendment changes nothing" {
       `{"delay_minutes":1441}`,
       `{"time":"18:05"}`,
       `{"cancelled":null}`,
+      `{"held":null}`,
       `{"departed":null}`,
       `{"destination":null}`,
       `{"destination":{"en":{"short":""}}}`,
@@ -129,11 +130,6 @@ test "a platform can't be removed until its trains are forgotten, a day after th
   })
 }
 
-// A new departure's body, with more fields at its end.
-fn body_with(clock: Str, more: Str) -> Text {
-  json.encode(train(clock, "1").details).trim_suffix("}") + ",{more}}"
-}
-
 test "a bad field in a new departure is named" {
   with_ueno(() => {
     (field, value) = each(("departed", "null"), ("left", "true"), ("service", "3"))
@@ -171,5 +167,41 @@ test "a train is forgotten a day after it was first said to have departed" {
     expect staff().get(departures).int_at("items.size") == 1
     wait(3 * hour)
     expect staff().get(departures).int_at("items.size") == 0
+  })
+}
+
+test "held trains are listed apart, a page at a time, until their day is up" {
+  with_ueno(() => {
+    for clock in ["17:30", "17:50"] {
+      expect dispatcher().post(departures, body_with(clock, `"held":true`)).json_at("held")
+        == "true"
+    }
+
+    _ = enter(train("17:40", "1"))
+    first = staff().get("{departures}?held=true&limit=1")
+    second = staff().get("{departures}?held=true&limit=1&from={first.text_at("next")}")
+    expect second.text_at("items.0.time").contains("08:50") and second.json_at("next") == "null"
+    expect staff().get("{departures}?held=false").int_at("items.size") == 1
+    expect staff().get("{departures}?held=yes,please").status() == 400
+
+    wait(24 * hour)
+    expect staff().get("{departures}?held=true").int_at("items.size") == 0
+    expect staff().get(departures).int_at("items.size") == 2
+    wait(24 * hour)
+    expect staff().get(departures).int_at("items.size") == 0
+  })
+}
+
+test "a refused hold or release changes nothing" {
+  with_ueno(() => {
+    id = dispatcher().post(departures, body_with("17:30", `"held":true`)).text_at("id")
+    before = staff().get(departures).body
+    for patch in [`{"held":false,"platform":"2"}`, `{"held":true,"cancelled":true}`] {
+      expect dispatcher().patch("{departures}/{id}", patch).status() == 409
+    }
+
+    both = body_with("18:30", `"held":true,"departed":true`)
+    expect dispatcher().post(departures, both).status() == 409
+    expect staff().get(departures).body == before
   })
 }
