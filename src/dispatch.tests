@@ -1,8 +1,12 @@
 import ./samples { at, held, train }
 
 // Applies each PATCH at its time, starting from this train.
-fn after(take departure: Departure, patches: [(Str, Amendment)]) -> Departure {
-  for (clock, asked) in patches { departure = amended(departure, asked, at(clock)) }
+fn after(
+  take departure: Departure,
+  patches: [(Str, Amendment)],
+  suspended: List<Platform> = [],
+) -> Departure {
+  for (clock, asked) in patches { departure = amended(departure, asked, suspended, at(clock)) }
   departure
 }
 
@@ -23,14 +27,14 @@ test "holding a train that has dropped off brings it back, and a new time or del
 }
 
 test "a train can be released only if it's then not overdue" {
-  expect amended(waiting(), let_go, at("18:06") - 1ms).gone_at() == at("18:06")
-  expect amended(waiting(), let_go, at("18:06")) fails error.Error { status: 409, .. }
+  expect amended(waiting(), let_go, [], at("18:06") - 1ms).gone_at() == at("18:06")
+  expect amended(waiting(), let_go, [], at("18:06")) fails error.Error { status: 409, .. }
 
   late = after(waiting(), [("18:30", Amendment { held: false, delay_minutes: 25 })])
   expect not late.is_held(at("18:30")) and late.gone_at() == at("18:31")
 
   long_ago = Amendment { held: false, time: at("18:05") - 30h }
-  expect amended(waiting(), long_ago, at("18:00")) fails error.Error { status: 409, .. }
+  expect amended(waiting(), long_ago, [], at("18:00")) fails error.Error { status: 409, .. }
 }
 
 test "releasing a train that isn't held changes nothing" {
@@ -82,6 +86,51 @@ test "a train that was both cancelled and departed is held again once both are u
 
 test "once a held train's day is up, it isn't held again by a new time, or shown as cancelled" {
   now = at("18:05") + 24h
-  expect amended(waiting(), each(cancel, let_go, Amendment { held: true }), now).gone_at() == now
-  expect amended(waiting(), Amendment { time: now + 1h }, now).hold is none
+  expect amended(waiting(), each(cancel, let_go, Amendment { held: true }), [], now).gone_at()
+    == now
+  expect amended(waiting(), Amendment { time: now + 1h }, [], now).hold is none
+}
+
+//// With platform 1 suspended
+
+fn while_suspended(departure: Departure, patches: [(Str, Amendment)]) -> Departure {
+  after(departure, patches, suspended: ["1"])
+}
+
+fn stranded() -> Departure {
+  while_suspended(train("18:05", "1"), [("18:00", Amendment {})])
+}
+
+const move_on = Amendment { platform: "1" }
+const move_off = Amendment { platform: "2" }
+
+test "a train that's moved, reinstated or delayed onto the platform is held, unless it has gone" {
+  (departure, asked) = each(
+    (train("18:05", "2"), move_on),
+    (after(train("18:05", "1"), [("18:00", cancel)]), reinstate),
+    (after(train("18:05", "1"), [("18:00", depart)]), come_back),
+    (train("17:55", "1"), Amendment { delay_minutes: 10 }),
+  )
+
+  expect while_suspended(departure, [("18:05", asked)]).is_held(at("18:30"))
+  expect while_suspended(departure, [("18:06", asked)]).has_gone(at("18:06"))
+  expect while_suspended(departure, [
+    ("18:05", Amendment { ..asked, held: false }),
+  ]) fails error.Error { status: 409, .. }
+}
+
+test "moving a train off the platform releases it, unless it's overdue or a dispatcher held it" {
+  expect while_suspended(stranded(), [("18:05", move_off)]).hold is none
+  expect while_suspended(stranded(), [("18:06", Amendment { ..move_off, delay_minutes: 1 })]).hold
+    is none
+  expect while_suspended(stranded(), [("18:06", move_off)]).is_held(at("18:06"))
+
+  pinned = while_suspended(stranded(), [("18:01", Amendment { held: true })])
+  expect while_suspended(pinned, [("18:05", move_off)]).is_held(at("18:06"))
+  expect while_suspended(pinned, [("18:05", Amendment { ..move_off, held: false })]).hold is none
+}
+
+test "a train that stayed held for being overdue isn't released by a later delay or move" {
+  later = Amendment { delay_minutes: 30, platform: each("2", "3") }
+  expect while_suspended(stranded(), [("18:06", move_off), ("18:07", later)]).is_held(at("19:00"))
 }

@@ -17,6 +17,8 @@ fn set_up(name: Str) -> Customer {
   _ = admin()
     .put("/stations/ueno/displays/{name}", `{"columns":32,"rows":3,"languages":["en","ja"]}`)
   _ = admin().put("/stations/oji", `{"platforms":["1","2"]}`)
+  _ = dispatcher().post("/stations/ueno/suspend", `{"platforms":["2","3"]}`)
+  _ = dispatcher().post("/stations/ueno/resume", `{"platforms":["3"]}`)
   notice = announce(notice_of(lift_closed(), urgent: false))
   _ = dispatcher().patch(notice, `{"urgent":true,"places":[{"station":"ueno"},{"station":"oji"}]}`)
   _ = poll(display, poll(display))

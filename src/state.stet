@@ -8,12 +8,13 @@ import ./cells { fits }
 import ./contact { Contact }
 import ./cycle { Cycle, delivers, is_before_end_of_time, is_fresh }
 import ./departure { Departure }
+import ./dispatch
 import ./display { Display, Setup }
 import ./notice { Notice }
 import ./page { Page, urgent_among, urgent_come_first }
 import ./plan { has_notice, urgent_notices, urgent_pages }
 import ./relevance { is_meant_for, is_or_was_here, leaves_from_here, pick_trains }
-import ./station { Platform, Station }
+import ./station { Platform, Platforms, Station }
 import ./version { Content, Version }
 
 // A station's id, and then the row's own.
@@ -56,12 +57,27 @@ pub type State {
   pub departures: store.Table<Key, Departure, store.InMemory, DepartureIndexes> = store.Table(),
   pub notices: store.Table<Text, Notice, store.InMemory, NoticeIndexes> = store.Table(),
   pub displays: store.Table<Key, Display, store.InMemory, DisplayIndexes> = store.Table(),
-  pub contacts: store.Table<Key, Contact> = store.Table(),  // by display
+  pub contacts: store.Table<Key, Contact> = store.Table(),        // by display
+  pub suspensions: store.Table<Text, Platforms> = store.Table(),  // by station
 }
 
 pub State is store.Tables
 
 pub const database = saved_state.Database<State>.new()
+
+pub fn State.suspended_at(self, station: Str) -> Platforms { @suspensions.get(station) else [] }
+
+// Suspends just these of the station's platforms, and holds or releases its trains to match.
+pub fn State.set_suspended(edit self, station: Str, platforms: Platforms, now: Moment) {
+  earlier = @suspended_at(station)
+  @suspensions.put(station, platforms)
+  for key in @departures.all().under(station).keys() {
+    train = @departures.get(key) else panic("the key was just listed")
+    here = train.details.platform
+    hold = dispatch.hold_at_platform(train, earlier.has(here), platforms.has(here), now)
+    if hold != train.hold { @departures.put(key, Departure { ..train, hold }) }
+  }
+}
 
 // The station's trains that are upcoming, and are or were to leave from the display's platforms.
 fn State.trains_for(self, station: Str, setup: Setup, now: Moment) -> List<Departure> {
@@ -270,6 +286,8 @@ pub fn State.check_platforms(self, station: Str, platforms: [Platform]) {
 }
 
 pub fn State.has_platforms_in_use(self, station: Str) -> Bool {
+  if not @has_platforms(station, @suspended_at(station)) { return false }
+
   for row in @departures.all().under(station) {
     if not @has_platforms(station, [row.value().details.platform]) { return false }
   }
@@ -293,7 +311,7 @@ pub State is saved_state.Stored {
 
   fn rules(before: State, after: State, edit tx: Tx) {
     // A new table won't compile until it's listed here.
-    State { stations, departures, notices, displays, contacts } = after
+    State { stations, departures, notices, displays, contacts, suspensions } = after
 
     is_admin = tx.role >= access.admin_role
     is_dispatcher = tx.role >= access.dispatcher_role
@@ -324,6 +342,10 @@ pub State is saved_state.Stored {
     })
 
     tx.guard_rule("only dispatchers change departures", by_dispatcher)
+
+    suspended_by_dispatcher =
+      suspensions.all_changes(before.suspensions, (_, _, _) => is_dispatcher)
+    tx.guard_rule("only dispatchers suspend and resume platforms", suspended_by_dispatcher)
 
     remembered = departures.all_changes(before.departures, (_, was, now) => {
       if was is some(earlier) and now is some(later) { remembers(earlier, later) } else { true }

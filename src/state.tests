@@ -52,6 +52,11 @@ test "only dispatchers change departures, until they're forgotten" {
   expect is_allowed(0, state => state.departures.remove(key), at("18:06") + 24h)
 }
 
+test "only dispatchers suspend and resume platforms" {
+  expect is_allowed(dispatcher_role, state => state.suspensions.put("ueno", ["3"]))
+  expect not is_allowed(staff_role, state => state.suspensions.put("ueno", ["3"]))
+}
+
 test "a train remembers every platform that it has had" {
   forgetful = each(train("18:05", "2"), moved(train("18:05", "1"), "3"))
   expect not is_allowed(dispatcher_role, state => state.departures.put(key, forgetful))

@@ -68,7 +68,8 @@ fn create(by: Dispatcher, request: Request, station: Str, new: NewDeparture) -> 
   database.write(request, by.caller, (state, tx) => {
     _ = error.found(state.stations.get(station))
     asked = Amendment { held: if new.held { true } else { none }, departed: new.departed }
-    departure = dispatch.amended(Departure { details: new.details.value }, asked, tx.now)
+    entered = Departure { details: new.details.value }
+    departure = dispatch.amended(entered, asked, state.suspended_at(station), tx.now)
     id = tx.new_id()
     check_departure(state, station, departure)
     state.departures.insert((station, id), departure)
@@ -87,7 +88,7 @@ fn amend(
 ) -> Response {
   database.write(request, by.caller, (state, tx) => {
     was = error.found(state.departures.get((station, id)))
-    departure = dispatch.amended(was, patch.read(), tx.now)
+    departure = dispatch.amended(was, patch.read(), state.suspended_at(station), tx.now)
     check_departure(state, station, departure)
     state.departures.put((station, id), departure)
     http.json_of(200, view(id, departure, tx.now))
