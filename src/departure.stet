@@ -67,7 +67,7 @@ pub type Hold = on(Holder) | ended(Holder, cancelled_at: Moment?)
 pub data Departure {
   details: Details,
   former_platforms: List<Platform> = [],
-  departed_at: Moment? = none,  // when a dispatcher said that it had left
+  departed_at: Moment? = none,  // when it went, if a dispatcher has said that it has left
   hold: Hold? = none,
 }
 
@@ -108,13 +108,13 @@ pub fn Departure.overdue_at(self) -> Moment {
 pub fn Departure.is_overdue(self, now: Moment) -> Bool { @overdue_at() <= now }
 
 pub fn Departure.gone_at(self) -> Moment {
-  unless_departed = match @hold {
-    some(:on(_)) | some(:ended(_, none)) => @details.time + longest_hold
-    some(:ended(_, some(cancelled_at))) => max(cancelled_at + cancellation_shown_for, @overdue_at())
-    none => @overdue_at()
-  }
+  if @departed_at is some(left) { return left }
 
-  if @departed_at is some(left) { min(left, unless_departed) } else { unless_departed }
+  match @hold {
+    some(:on(_)) => @details.time + longest_hold
+    some(:ended(_, some(cancelled_at))) => max(cancelled_at + cancellation_shown_for, @overdue_at())
+    else => @overdue_at()
+  }
 }
 
 // A train that has departed stays gone, even if the clock is set back.

@@ -8,7 +8,7 @@ pub fn amended(was: Departure, asked: Amendment, suspended: [Platform], now: Mom
   var train = copy was
   train.amend(asked.applied_to(was.details))
   if asked.departed is some(departed) {
-    train.departed_at = if departed { was.departed_at else now } else { none }
+    train.departed_at = if departed { was.departed_at else min(now, was.gone_at()) } else { none }
   }
 
   train.hold = hold_carried_over(was, train, now)

@@ -26,11 +26,27 @@ table Span | minutes: Int {
   too_soon | 182
 }
 
+// A PATCH of a train. `time` is from now.
+data Change {
+  track: Track? = none,
+  time: Span? = none,
+  delay: Span? = none,
+  cancelled: Bool? = none,
+  held: Bool? = none,
+  departed: Bool? = none,
+}
+
 type Action =
   | enter(Stop, Track, Span)
   | move(Pick, Track)
   | delay(Pick, Span)
   | cancel(Pick)
+  | hold(Pick)
+  | release(Pick)
+  | depart(Pick)
+  | patch(Pick, Change)
+  | suspend(Stop, Track?)
+  | resume(Stop, Track?)
   | delete(Pick)
   | post(Stop, Track?, Bool, Span?)
   | withdraw(Pick)
@@ -41,6 +57,7 @@ type Action =
   | poll_on_full_disk(Pick)
   | poll_everywhere
   | pass(Span)
+  | pass_a_day
   | cut_power
 
 type Actions = List<Action> where it.size <= 24
@@ -55,12 +72,27 @@ data Train {
   tracks: List<Track>,  // each that it has had, and last the one that it leaves from
   delay: Int = 0,
   cancelled: Bool = false,
+  departed: Bool = false,
+  held: Bool = false,
+  held_by_hand: Bool = false,        // whether a dispatcher asked for its latest hold
+  hold_was_cut_short: Bool = false,  // by a cancellation or a departure
+  told_until: Moment? = none,        // if it was held when it was cancelled
+  cancelling_took: Duration = 0s,
+  went_at: Moment? = none,  // if it has departed
+  was_held_all_day: Bool = false,
 }
 
 data Alert { path: Text, name: Text, stop: Stop, track: Track?, urgent: Bool, ends_at: Moment? }
 
-// A page of one row, without its spaces.
-data Line { kind: Kind, language: Language, text: Text, ends_at: Moment? }
+// A page of one row, without its spaces. If its end counts from some moment during a request, that
+// may be later by as long as the request took.
+data Line {
+  kind: Kind,
+  language: Language,
+  text: Text,
+  ends_at: Moment?,
+  or_later_by: Duration = 0s,
+}
 
 data Report { at: Moment, said: List<Line>?, replied_at: Moment?, sent: List<Line> }
 
@@ -76,12 +108,29 @@ data Board {
   history: List<(Cycle, List<Line>)> = [],
 }
 
-data Railway { boards: List<Board>, trains: List<Train> = [], alerts: List<Alert> = [] }
+data Railway {
+  boards: List<Board>,
+  trains: List<Train> = [],
+  alerts: List<Alert> = [],
+  suspended: Set<(Stop, Track)> = Set(),
+}
 
 fn Train.leaves_at(self) -> Moment { @time + 1m * @delay }
 
+fn Train.track(self) -> Track { @tracks[@tracks.size - 1] }
+
+fn Train.is_overdue(self, now: Moment) -> Bool { @leaves_at() + 1m <= now }
+
+fn Train.goes_at(self) -> Moment {
+  if @went_at is some(moment) { return moment }
+  if @held or @was_held_all_day { return @time + 24h }
+  max(@leaves_at() + 1m, @told_until else @time)
+}
+
+fn Train.has_gone(self, now: Moment) -> Bool { @departed or @goes_at() <= now }
+
 fn Train.line(self, language: Language, names_track: Bool) -> Line {
-  (track, in_ja) = (@tracks[@tracks.size - 1], language is :ja)
+  (track, in_ja) = (@track(), language is :ja)
   var text = "{time.format(@time + 9h)[11..16]}{@name}{language.name}"
   if @cancelled {
     text += if in_ja { "運休" } else { "Cancelled" }
@@ -92,26 +141,38 @@ fn Train.line(self, language: Language, names_track: Bool) -> Line {
       text += if in_ja { "{track}番線" } else { "Platform{track}" }
     }
 
-    if @delay > 0 {
+    if @held {
+      text += if in_ja { "発車時刻未定" } else { "Delayed,timeunknown" }
+    } else if @delay > 0 {
       text += if in_ja { "{@delay}分遅れ" } else { "{@delay}minlate" }
     }
   }
 
-  Line { kind: :departures, language, text, ends_at: @leaves_at() + 1m }
+  or_later_by = if @told_until == @goes_at() { @cancelling_took } else { 0s }
+  Line { kind: :departures, language, text, ends_at: @goes_at(), or_later_by }
 }
 
 fn Railway.train_lines(self, board: Board, now: Moment) -> List<Line> {
-  var lines = List<Line>(), running = 0, cancelled = 0
-  for train in @trains.sorted_by(train => train.leaves_at()) {
-    if train.stop != board.stop or train.time > now + 3h or train.leaves_at() + 1m <= now {
-      continue
-    }
-
+  var lines = List<Line>(), running = 0, cancelled = 0, held = 0
+  in_order = @trains.sorted_by(
+    train => (train.held, if train.held { train.time } else { train.leaves_at() })
+  )
+  for train in in_order {
+    if train.stop != board.stop or train.time > now + 3h or train.has_gone(now) { continue }
     if board.track is some(track) and not train.tracks.has(track) { continue }
 
     is_here = board.track is none or board.track == train.tracks.last()
-    is_next = is_here and running < 2 and (not train.cancelled or cancelled < 2)
-    if is_next and train.cancelled { cancelled += 1 } else if is_next { running += 1 }
+    has_room = if train.held {
+      held < 2
+    } else {
+      running < 2 and (not train.cancelled or cancelled < 2)
+    }
+
+    is_next = is_here and has_room
+    if is_next {
+      if train.held { held += 1 } else if train.cancelled { cancelled += 1 } else { running += 1 }
+    }
+
     if is_next or Set.of(train.tracks).size > 1 {
       lines += Language.all.map(language => train.line(language, board.track is none))
     }
@@ -159,6 +220,59 @@ fn Board.status(self, wanted: List<Line>, now: Moment) -> Text {
   if latest.said is none or latest.replied_at is none { "unconfirmed" } else { "current" }
 }
 
+// Returns the train as a PATCH leaves it, or none if that gets 409.
+fn Railway.patched(self, was: Train, change: Change, soon: Moment, now: Moment) -> Train? {
+  var train = copy was
+  if change.track is some(track) { train.tracks.push(track) }
+  if change.time is some(span) { train.time = soon + 1m * span.minutes }
+  train.delay = change.delay?.minutes else was.delay
+  train.cancelled = change.cancelled else was.cancelled
+  train.departed = change.departed else was.departed
+
+  if not train.cancelled { train.told_until = none }
+  if change.time is not none { train.was_held_all_day = false }
+  if not train.departed { train.went_at = none }
+  if train.departed and not was.departed { train.went_at = min(now, was.goes_at()) }
+
+  if train.cancelled or train.departed {
+    if change.held == true { return none }
+    train.hold_was_cut_short = was.held or was.hold_was_cut_short
+    if train.hold_was_cut_short and train.cancelled and not was.cancelled {
+      train.told_until = now + 5m
+    }
+
+    train.held = false
+    return train
+  }
+
+  is_suspended = @suspended.has((train.stop, train.track()))
+  if was.hold_was_cut_short { train.held = train.is_overdue(now) }
+  train.hold_was_cut_short = false
+  if is_suspended { train.suspend(now) }
+  if not is_suspended and @suspended.has((was.stop, was.track())) { train.resume(now) }
+
+  if change.held == true { (train.held, train.held_by_hand) = (true, true) }
+  train.end_hold_after_a_day(now)
+  if change.held == false and train.held {
+    if is_suspended or train.is_overdue(now) { return none }
+    train.held = false
+  }
+
+  train
+}
+
+fn Train.suspend(edit self, now: Moment) {
+  if not (@held or @cancelled or @has_gone(now)) { (@held, @held_by_hand) = (true, false) }
+}
+
+fn Train.resume(edit self, now: Moment) {
+  if not @held_by_hand and not @is_overdue(now) { @held = false }
+}
+
+fn Train.end_hold_after_a_day(edit self, now: Moment) {
+  if @held and @time + 24h <= now { (@held, @was_held_all_day) = (false, true) }
+}
+
 //// Taking each action in both
 
 fn Board.id(self) -> Text { "d{@track else 0}" }
@@ -189,16 +303,49 @@ fn Railway.poll(
   if reply_arrives { board.held = (sent, wanted) }
 }
 
-fn Railway.amend(edit self, pick: Pick, change: fn(edit Train)) {
+fn Railway.amend(edit self, pick: Pick, soon: Moment, change_for: fn(Train) -> Change) {
   if @trains.is_empty() { return }
   at = pick % @trains.size
-  edit train = @trains[at]
-  change(edit train)
-  patch = json.object()
-    .put("platform", "{train.tracks[train.tracks.size - 1]}")
-    .put("delay_minutes", train.delay)
-    .put("cancelled", train.cancelled)
-  expect dispatcher().patch(train.path, patch.finish()).status() == 200
+  change = change_for(@trains[at])
+  var patch = json.object()
+  if change.track is some(track) { patch = patch.put("platform", "{track}") }
+  if change.time is some(span) { patch = patch.put("time", soon + 1m * span.minutes) }
+  if change.delay is some(span) { patch = patch.put("delay_minutes", span.minutes) }
+  if change.cancelled is some(cancelled) { patch = patch.put("cancelled", cancelled) }
+  if change.held is some(held) { patch = patch.put("held", held) }
+  if change.departed is some(departed) { patch = patch.put("departed", departed) }
+
+  (was, sent_at) = (@trains[at], Clock.now().round_down(1ms))
+  wanted = @patched(was, change, soon, sent_at)
+  status = dispatcher().patch(was.path, patch.finish()).status()
+  expect status == if wanted is none { 409 } else { 200 }
+  @trains[at] = wanted else return
+  if @trains[at].told_until != was.told_until {
+    @trains[at].cancelling_took = Clock.now() - sent_at
+  }
+}
+
+fn Railway.switch(edit self, stop: Stop, track: Track?, suspends: Bool) {
+  for chosen in 1..=3 {
+    if track is not none and track != chosen { continue }
+    was_suspended = @suspended.has((stop, chosen))
+    if suspends {
+      @suspended.add((stop, chosen))
+    } else {
+      @suspended.retain(it => it != (stop, chosen))
+    }
+
+    for edit train in @trains {
+      if (train.stop, train.track()) != (stop, chosen) { continue }
+      if suspends { train.suspend(Clock.now()) } else if was_suspended { train.resume(Clock.now()) }
+    }
+  }
+
+  body = if track is some(number) { `{"platforms":["` + "{number}" + `"]}` } else { "\{}" }
+  reply =
+    dispatcher().post("/stations/{stop.name}/{if suspends { "suspend" } else { "resume" }}", body)
+  wanted = ["1", "2", "3"].filter(name => @suspended.any(it => it.0 == stop and "{it.1}" == name))
+  expect reply.json_at("suspended") == json.encode(wanted)
 }
 
 // Steps begin on whole seconds and things end on half seconds, so that the time a request takes
@@ -217,11 +364,19 @@ fn Railway.take_action(edit self, action: Action, step: Int) {
 
       list = "/stations/{stop.name}/departures"
       path = "{list}/{dispatcher().post(list, json.encode(details)).text_at("id")}"
-      @trains.push(Train { path, name, stop, time: details.time, tracks: [track] })
+      var train = Train { path, name, stop, time: details.time, tracks: [track] }
+      if @suspended.has((stop, track)) { train.suspend(Clock.now()) }
+      @trains.push(train)
     }
-    :move(pick, track) => @amend(pick, train => train.tracks.push(track))
-    :delay(pick, span) => @amend(pick, train => train.delay = span.minutes)
-    :cancel(pick) => @amend(pick, train => train.cancelled = not train.cancelled)
+    :move(pick, track) => @amend(pick, soon, _ => Change { track })
+    :delay(pick, span) => @amend(pick, soon, _ => Change { delay: span })
+    :cancel(pick) => @amend(pick, soon, train => Change { cancelled: not train.cancelled })
+    :hold(pick) => @amend(pick, soon, _ => Change { held: true })
+    :release(pick) => @amend(pick, soon, _ => Change { held: false })
+    :depart(pick) => @amend(pick, soon, train => Change { departed: not train.departed })
+    :patch(pick, change) => @amend(pick, soon, _ => change)
+    :suspend(stop, track) => @switch(stop, track, suspends: true)
+    :resume(stop, track) => @switch(stop, track, suspends: false)
     :delete(pick) => if not @trains.is_empty() {
       expect dispatcher().delete(@trains.remove(pick % @trains.size).path).status() == 204
     }
@@ -258,6 +413,7 @@ fn Railway.take_action(edit self, action: Action, step: Int) {
       expect staff().get("/displays?status=current").int_at("items.size") == 4
     }
     :pass(span) => wait(1m * min(span.minutes, 50))
+    :pass_a_day => wait(24h)
     :cut_power => {
       power_loss()
       start([])
@@ -278,14 +434,41 @@ fn expect_lines(sent: Cycle, wanted: [Line]) {
   for i, page in sent.pages {
     lease = if page.kind is :urgent { 30m + 1s * sent.cycle_seconds } else { 3m }
     limit = sent.issued_at + lease
-    expect page.expires_at == min(limit, wanted[i].ends_at else limit)
+    end = wanted[i].ends_at else limit
+    expect min(limit, end) <= page.expires_at <= min(limit, end + wanted[i].or_later_by)
   }
 }
 
 fn urgent_lines(lines: [Line]) -> List<Line> { lines.filter(line => line.kind is :urgent) }
 
+fn Railway.compare_trains(edit self, now: Moment) {
+  for edit train in @trains { train.end_hold_after_a_day(now) }
+  @trains.retain(train => now < train.goes_at() + 24h)
+
+  for stop in Stop.all {
+    list = "/stations/{stop.name}/departures"
+    reply = staff().get(list)
+    listed = List.filled_by(reply.int_at("items.size"), i => {
+      flags =
+        (reply.json_at("items.{i}.held") == "true", reply.json_at("items.{i}.departed") == "true")
+      ("{list}/{reply.text_at("items.{i}.id")}", flags)
+    })
+
+    trains = @trains.filter(train => train.stop == stop).sorted_by(train => train.time)
+    expect listed == trains.map(train => (train.path, (train.held, train.departed)))
+
+    // Whatever the rules for a hold are, no train is left to run from a suspended platform.
+    for train in trains {
+      if @suspended.has((stop, train.track())) {
+        expect train.held or train.cancelled or train.has_gone(now)
+      }
+    }
+  }
+}
+
 fn Railway.compare(edit self) {
   now = Clock.now()
+  @compare_trains(now)
   reports = staff().get("/displays")
   for at in 0..@boards.size {
     wanted = @lines(@boards[at], now)
@@ -343,6 +526,36 @@ fn play(actions: [Action]) {
 test "displays and staff are told what a plain model says" (actions: Actions) {
   set_time_limit(5m)
   play(actions)
+}
+
+type LongDay = List<Action> where it.size <= 60
+
+// The trains of a generated day are seldom still there to be held.
+test "holds and suspensions at a busy station go as the model says" (day: LongDay) {
+  set_time_limit(5m)
+  before: List<Action> = [
+    :enter(:oji, 1, :brief),
+    :enter(:oji, 1, :medium),
+    :enter(:oji, 1, :long),
+    :enter(:oji, 2, :medium),
+    :suspend(:oji, 1),
+  ]
+
+  play(
+    before + day.filter(
+      action => action is :move(..)
+        | :delay(..)
+        | :cancel(_)
+        | :hold(_)
+        | :release(_)
+        | :depart(_)
+        | :patch(..)
+        | :suspend(:oji, _)
+        | :resume(:oji, _)
+        | :pass(_)
+        | :pass_a_day
+    )
+  )
 }
 
 // Generated days seldom do this much to one display within a minute.

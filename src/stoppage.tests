@@ -142,14 +142,17 @@ fn Ueno.move_two_trains(self) {
 }
 
 fn Ueno.cancel_a_train(self) {
-  wait_until(morning("10:26") - 1ms)  // A simulated write takes that long to get its turn.
+  wait_until(morning("10:26"))
   expect @patch(:b, `{"cancelled":true}`).json_at("held") == "false"
+  took = Clock.now() - morning("10:26")
   expect @patch(:b, `{"held":true}`).status() == 409
 
   wait_until(morning("10:30") + 59s)
   expect board(@one)[0] == (:b, "運休", "Cancelled")
-  expect poll(@one).pages[..2].all(page => page.expires_at == morning("10:31"))
-  wait_until(morning("10:31"))
+  pages = poll(@one).pages
+  end = pages[0].expires_at
+  expect morning("10:31") <= end <= morning("10:31") + took and pages[1].expires_at == end
+  wait_until(end)
   expect not listed(@one).has(:b)
 }
 
