@@ -33,9 +33,12 @@ fn main() {
   personnel = access.Personnel.from_env()
   http_config = http.Config { max_body: 262_144, logged_params: ["station", "id"] }
 
+  // A suspension may rewrite all 10,000 of a station's trains, and each can take 11 KB.
+  store_options = saved_state.Options { max_change_bytes: 128 << 20 }
+
   // Check the settings first, since opening the data may upgrade it, and that can't be undone.
   http_config.validate(host)
-  with saved_state.Store = database.open(), Heard = heard.Polls() {
+  with saved_state.Store = database.open(store_options), Heard = heard.Polls() {
     cores.each(config.core_count(port), _ => {
       http.serve(
         host,

@@ -16,6 +16,7 @@ from datetime import datetime, timedelta, timezone
 
 ADMIN = "an-admin-token-for-this-test"
 STATION = "/stations/tokyo"
+BARE_STATION = "/stations/s0"
 PLATFORMS = [str(number) for number in range(1, 101)]
 TRAINS = int(sys.argv[1]) if len(sys.argv) > 1 else 500  # a multiple of 100
 NOW = datetime.now(timezone.utc)
@@ -89,6 +90,18 @@ def add_moved_train(number):
     call("PATCH", f"{STATION}/departures/{added['id']}", moved)
 
 
+def add_heaviest_train(number):
+    """Each of its wordings has as many bytes as it can, which takes a station with no displays."""
+    text = bilingual(*["𠮷" * 300] * 4)
+    train = {
+        "time": (NOW + timedelta(hours=2)).isoformat(),
+        "platform": PLATFORMS[number % 100],
+        "destination": text,
+        "service": text,
+    }
+    call("POST", f"{BARE_STATION}/departures", train, 201)
+
+
 def add_notice(number):
     """It names about as many platforms as a request's body can hold."""
     elsewhere = [{"station": f"s{i}", "platforms": PLATFORMS[:75]} for i in range(499)]
@@ -103,6 +116,7 @@ def fill():
     in_parallel(lambda i: call("PUT", f"/stations/s{i}", {"platforms": PLATFORMS}, 201), range(499))
     displays = in_parallel(add_display, range(500))
     in_parallel(add_moved_train, range(TRAINS))
+    in_parallel(add_heaviest_train, range(TRAINS))
     in_parallel(add_notice, range(40))
     return displays
 
@@ -111,7 +125,7 @@ def cells(row):
     return sum(2 if unicodedata.east_asian_width(c) in "WFA" else 1 for c in row)
 
 
-def check_poll(display):
+def check_poll(display, held=False):
     setup, token = display
     cycle = call("POST", "/poll", {}, token=token)
     for page in cycle["pages"]:
@@ -128,6 +142,21 @@ def check_poll(display):
     trains = text_of("departures", "ja")
     changes = trains.count("番線に変更") + trains.count("→")
     assert changes == (TRAINS // 50 if "platforms" in setup else TRAINS), changes
+    assert trains.count("時刻未定") == (changes if held else 0)
+    assert trains.count("1440分") == (0 if held else changes)
+
+
+def switch_all(station, verb):
+    wanted = PLATFORMS if verb == "suspend" else []
+    assert call("POST", f"{station}/{verb}", {}) == {"suspended": wanted}
+
+
+def count_held(station):
+    count, cursor = 0, ""
+    while cursor is not None:
+        page = call("GET", f"{station}/departures?held=true&limit=200&from={cursor}")
+        count, cursor = count + len(page["items"]), page["next"]
+    return count
 
 
 def catch_up(display):
@@ -154,6 +183,16 @@ try:
     timed("saving a display", lambda: call("PUT", f"{STATION}/displays/d0", displays[0][0]))
     for path in (f"{STATION}/departures", "/notices", "/stations"):
         assert timed(f"listing {path}", lambda: call("GET", f"{path}?limit=200"))["items"]
+    for station in (STATION, BARE_STATION):
+        timed(f"suspending {station}", lambda: switch_all(station, "suspend"))
+    server.kill()
+    server.wait()
+    server = timed("restarting", start)
+    timed("polling 3 with every train held", lambda: [check_poll(it, True) for it in displays[:3]])
+    for station in (STATION, BARE_STATION):
+        assert timed("listing every held train", lambda: count_held(station)) == TRAINS
+        timed(f"resuming {station}", lambda: switch_all(station, "resume"))
+        assert timed("finding none held", lambda: count_held(station)) == 0
     server.terminate()
     assert server.wait(30) == 0, "the server didn't stop cleanly"
 finally:

@@ -10,8 +10,12 @@ import ./paging { Listing, Wanted }
 pub fn add_routes(edit router: http.Router<Text>) {
   router.read("GET /stations", list)
   router.write("PUT /stations/:station", put)
-  router.write("POST /stations/:station/suspend", suspend)
-  router.write("POST /stations/:station/resume", resume)
+
+  // Each is one change, which takes about a second at the fullest station.
+  router.with(http.Options { cpu: 10s }, group => {
+    group.write("POST /stations/:station/suspend", suspend)
+    group.write("POST /stations/:station/resume", resume)
+  })
 }
 
 data StationForm is Json { platforms: Platforms }
