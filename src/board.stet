@@ -3,12 +3,15 @@ import ./cells { Grid, Row, all_within, first_page, fits }
 import ./departure { Departure }
 import ./display { Setup }
 import ./page { Page, Topic, paginate, rows_of_pages }
-import ./train_rows { shows_heading, shows_news }
+import ./train_rows { shows_as_held, shows_heading, shows_news }
 import ./wording { Language }
 
 // A train as one display shows it.
 pub fn rows_of(setup: Setup, train: Departure, language: Language) -> List<Row> {
   claim reads_right(result, setup, train, language)
+  claim if train.is_on_hold() {
+    shows_as_held(result, train, language, setup.platforms.size != 1)
+  }
 
   train_rows.lay_out(setup.grid(), train, language, names_platform: setup.platforms.size != 1)
 }

@@ -118,12 +118,30 @@ pub fn Departure.gone_at(self) -> Moment {
 }
 
 // A train that has departed stays gone, even if the clock is set back.
-pub fn Departure.has_gone(self, now: Moment) -> Bool { @has_departed() or @gone_at() <= now }
+pub fn Departure.has_gone(self, now: Moment) -> Bool {
+  claim if @departed_at is not none { result }
+  claim if @departed_at is none and @hold is none { result == @is_overdue(now) }
+
+  @has_departed() or @gone_at() <= now
+}
 
 // Whether the train is held for as long as it hasn't gone.
 pub fn Departure.is_on_hold(self) -> Bool { @hold is some(:on(_)) and not @details.cancelled }
 
-pub fn Departure.is_held(self, now: Moment) -> Bool { @is_on_hold() and not @has_gone(now) }
+pub fn Departure.is_held(self, now: Moment) -> Bool {
+  claim result
+    == (@hold is some(:on(_))
+      and not @details.cancelled
+      and @departed_at is none
+      and now.micros() < @details.time.micros() + 86_400_000_000)
+
+  @is_on_hold() and not @has_gone(now)
+}
+
+// Whether nobody is told that the train will leave at some time.
+pub spec fn Departure.is_stopped(self, now: Moment) -> Bool {
+  @is_held(now) or @details.cancelled or @has_gone(now)
+}
 
 pub fn Departure.is_upcoming(self, now: Moment) -> Bool {
   claim result == (@details.time - now <= 3h and now < @gone_at() and @departed_at is none)
@@ -132,19 +150,25 @@ pub fn Departure.is_upcoming(self, now: Moment) -> Bool {
 }
 
 // A train is kept for as long as it could still be reported late.
-pub fn Departure.forgotten_at(self) -> Moment { @gone_at() + 24h }
+pub fn Departure.forgotten_at(self) -> Moment {
+  claim every now: Moment {
+    if @is_held(now) { now < result }
+  }
+
+  @gone_at() + 24h
+}
 
 // The timetabled time in Japan, as in 09:05.
-pub fn Departure.clock_time(self) -> Text {
+pub fn Details.clock_time(self) -> Text {
   // The last nine hours of the year 9999 are in the year 10000 in Japan, which `time` can't read.
-  claim if @details.time.ms() + 9 * 3_600_000 <= time.max_millis {
-    minutes = @details.time.ms().floor_div(60_000) + 9 * 60
+  claim if @time.ms() + 9 * 3_600_000 <= time.max_millis {
+    minutes = @time.ms().floor_div(60_000) + 9 * 60
     result
       == zero_padded(minutes.floor_div(60).floor_mod(24), 2)
         + ":"
         + zero_padded(minutes.floor_mod(60), 2)
   }
 
-  local = time.time_of_day(@details.time + japan_offset)
+  local = time.time_of_day(@time + japan_offset)
   "{local.hour.zero_pad(2)}:{local.minute.zero_pad(2)}"
 }

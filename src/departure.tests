@@ -26,5 +26,5 @@ test "a held train is upcoming from three hours before its time until a day afte
 
 test "times are shown as in Japan" {
   clock = each("00:00", "08:59", "09:00", "23:59")
-  expect delayed(train(clock, "1"), 10).clock_time() == clock
+  expect delayed(train(clock, "1"), 10).details.clock_time() == clock
 }

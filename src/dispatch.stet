@@ -5,6 +5,35 @@ import ./station { Platform }
 
 // `suspended` is the station's suspended platforms.
 pub fn amended(was: Departure, asked: Amendment, suspended: [Platform], now: Moment) -> Departure {
+  // Only a hold or a release is ever refused, and one that's accepted is obeyed.
+  claim if asked.held is none { succeeds }
+  claim if asked.held == true {
+    fails
+      == ((asked.cancelled else was.details.cancelled) or (asked.departed else was.has_departed()))
+  }
+
+  claim if succeeds and asked.held is some(held) {
+    result.is_held(now) == (held and not result.day_is_up(now))
+  }
+
+  // A held train is let go only if a dispatcher asks for that, or once its day is up.
+  claim if succeeds and was.is_held(now) and not result.is_held(now) {
+    is_moved_off_suspension = was.hold == :on(:suspension)
+      and suspended.has(was.details.platform)
+      and not suspended.has(result.details.platform)
+    asked.departed == true
+      or asked.cancelled == true
+      or result.day_is_up(now)
+      or (not result.has_gone(now) and (asked.held == false or is_moved_off_suspension))
+  }
+
+  // Those who were waiting for it have five minutes to learn that it's cancelled.
+  claim if succeeds and was.is_held(now) and asked.cancelled == true and asked.departed != true {
+    result.gone_at() == max(now + 5m, result.overdue_at())
+  }
+
+  claim if succeeds and suspended.has(result.details.platform) { result.is_stopped(now) }
+
   var train = copy was
   train.amend(asked.applied_to(was.details))
   if asked.departed is some(departed) {
@@ -38,19 +67,19 @@ fn hold_carried_over(was: Departure, train: Departure, now: Moment) -> Hold? {
 }
 
 // A train's hold once its platform is suspended or resumes, or it's moved from one to another. One
-// that's overdue stays as it is: gone, or else held until a dispatcher says what became of it.
+// that's overdue isn't released, since it would drop off while it's still there.
 pub fn hold_at_platform(
   train: Departure,
   was_suspended: Bool,
   is_suspended: Bool,
   now: Moment,
 ) -> Hold? {
-  if train.is_overdue(now) or train.has_gone(now) or train.details.cancelled { return train.hold }
+  if train.has_gone(now) or train.details.cancelled { return train.hold }
 
   match train.hold {
     some(:on(:dispatcher)) => train.hold
     _ if is_suspended => :on(:suspension)
-    _ if was_suspended => none
+    _ if was_suspended and not train.is_overdue(now) => none
     else => train.hold
   }
 }

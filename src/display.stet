@@ -2,7 +2,7 @@
 import error
 import json { Json }
 import ./cells { Columns, Grid, RowCount }
-import ./departure { Departure }
+import ./departure { Departure, Details }
 import ./station { Platforms }
 import ./train_rows { has_cells_for_heading }
 import ./wording { Language }
@@ -23,7 +23,7 @@ pub data Display { setup: Setup, token_hash: Text? = none }
 
 pub fn Setup.grid(self) -> Grid { Grid { columns: @columns, rows: @rows } }
 
-pub fn Setup.can_show(self, train: Departure) -> Bool {
+pub fn Setup.can_show(self, train: Details) -> Bool {
   // No train is refused if the page has cells enough for it in each of the display's languages.
   claim if every language in @languages { has_cells_for_heading(@grid(), train, language) } {
     result
@@ -33,7 +33,7 @@ pub fn Setup.can_show(self, train: Departure) -> Bool {
 }
 
 pub spec fn Setup.has_room_for(self, train: Departure) -> Bool {
-  @can_show(train) returns _ and @can_show(train)
+  @can_show(train.details) returns _ and @can_show(train.details)
 }
 
 // Every display is checked against every train at its station, and not just those at its own
@@ -42,15 +42,15 @@ pub fn Setup.check_room_for(self, train: Departure) {
   claim succeeds == @has_room_for(train)
 
   error.check(
-    @can_show(train),
+    @can_show(train.details),
     "A page of {@columns} by {@rows} cells can't hold a train's time and short destination.",
     code: "destination_too_long",
   )
 }
 
-// Moving, delaying or cancelling a train that a display has room for leaves room for it.
+// Moving, delaying, holding or cancelling a train that a display has room for leaves room for it.
 pub proof fn news_needs_no_room(setup: Setup, train: Departure, amended: Departure) {
   require amended.details.time == train.details.time
   require amended.details.destination == train.details.destination
-  claim setup.can_show(amended) == setup.can_show(train)
+  claim setup.can_show(amended.details) == setup.can_show(train.details)
 }

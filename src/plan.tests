@@ -94,7 +94,7 @@ test "the brief's promises hold on any display" (
 ) {
   platforms: Platforms = if here is some(track) { ["{track}"] } else { [] }
   setup = Setup { platforms, columns, rows, languages }
-  entered = services.filter(service => setup.can_show(service.departure()))
+  entered = services.filter(service => setup.can_show(service.departure().details))
   trains = entered.map(service => service.departure())
   pages = plan("ueno", setup, trains, [notice_of(earthquake(), urgent: true)], at("18:00"))
 

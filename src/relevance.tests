@@ -5,7 +5,7 @@ fn two_rows_at(platforms: Platforms) -> Setup { Setup { platforms, columns: 24, 
 
 fn picked(platforms: Platforms, trains: [Departure]) -> Text {
   pick_trains(two_rows_at(platforms), trains, at("18:00"))
-    .map(train => train.clock_time())
+    .map(train => train.details.clock_time())
     .join(" ")
 }
 

@@ -65,18 +65,56 @@ pub State is store.Tables
 
 pub const database = saved_state.Database<State>.new()
 
-pub fn State.suspended_at(self, station: Str) -> Platforms { @suspensions.get(station) else [] }
+pub fn State.suspended_at(self, station: Str) -> List<Platform> {
+  @suspensions.get(station) else []
+}
 
 // Suspends just these of the station's platforms, and holds or releases its trains to match.
 pub fn State.set_suspended(edit self, station: Str, platforms: Platforms, now: Moment) {
+  claim identical(self, State { ..old self, departures: @departures, suspensions: @suspensions })
+  claim @suspensions.differs_only_at(old @suspensions, station)
+  claim @suspensions.row(station) == platforms
+  claim every key: Key {
+    if key.0 == station {
+      follows_suspension((old @departures).row(key), @departures.row(key), platforms, now)
+    } else {
+      @departures.row(key) == (old @departures).row(key)
+    }
+  }
+
   earlier = @suspended_at(station)
   @suspensions.put(station, platforms)
-  for key in @departures.all().under(station).keys() {
+  keys = @departures.all().under(station).keys()
+  for done, key in keys {
+    invariant every other: Key {
+      if keys[..done].has(other) {
+        follows_suspension((old @departures).row(other), @departures.row(other), platforms, now)
+      } else {
+        @departures.row(other) == (old @departures).row(other)
+      }
+    }
+
     train = @departures.get(key) else panic("the key was just listed")
     here = train.details.platform
     hold = dispatch.hold_at_platform(train, earlier.has(here), platforms.has(here), now)
     if hold != train.hold { @departures.put(key, Departure { ..train, hold }) }
   }
+}
+
+// Whether just the train's hold has changed, so that it's stopped if its platform is suspended. It
+// hasn't come back if it had gone, or dropped off if it was held, and a dispatcher's hold stays.
+spec fn follows_suspension(
+  was: Departure?,
+  is_now: Departure?,
+  suspended: [Platform],
+  now: Moment,
+) -> Bool {
+  earlier = was else return is_now is none
+  is_now is some(train)
+    and train == Departure { ..earlier, hold: train.hold }
+    and (train.is_stopped(now) or not suspended.has(train.details.platform))
+    and (train == earlier or not (earlier.has_gone(now) or earlier.hold == :on(:dispatcher)))
+    and not (earlier.is_held(now) and train.has_gone(now))
 }
 
 // The station's trains that are upcoming, and are or were to leave from the display's platforms.
@@ -236,6 +274,26 @@ pub spec fn State.has_room_for_trains(self) -> Bool {
 
 pub proof fn new_state_has_room() { claim State {}.has_room_for_trains() }
 
+// Whether every train on a suspended platform is held, cancelled or gone.
+pub spec fn State.obeys_suspensions(self, now: Moment) -> Bool {
+  every key: Key {
+    if @departures.row(key) is some(train)
+        and @suspensions.row(key.0) is some(suspended)
+        and suspended.has(train.details.platform) {
+      train.is_stopped(now)
+    }
+  }
+}
+
+// That's true of data from before there were suspensions, and stays true between changes.
+pub proof fn suspensions_stay_obeyed(state: State, now: Moment, later: Moment) {
+  claim if every station: Text { state.suspensions.row(station) is none } {
+    state.obeys_suspensions(now)
+  }
+
+  claim if state.obeys_suspensions(now) and now <= later { state.obeys_suspensions(later) }
+}
+
 // Refuses a train just if one of the station's displays would cut it short.
 pub fn State.check_displays_hold(self, station: Str, train: Departure) {
   claim succeeds == every key: Key {
@@ -354,6 +412,17 @@ pub State is saved_state.Stored {
     kept_remembered = tx.keeps_rule("a train remembers every platform that it has had", remembered)
     proved require kept_remembered
 
+    holds_end_rightly = departures.all_changes(before.departures, (_, was, now) => {
+      if was is some(earlier) and earlier.is_held(tx.now) and now is some(later) {
+        may_follow_hold(later, tx.now)
+      } else {
+        true
+      }
+    })
+
+    kept_holds = tx.keeps_rule("a held train never just drops off", holds_end_rightly)
+    proved require kept_holds
+
     within_quota = departures.all_changes(before.departures, ((station, _), _, _) => {
       departures.count_under(station) <= 10_000
     })
@@ -385,9 +454,10 @@ pub State is saved_state.Stored {
       message: "A station has too many notices of that kind.",
     )
 
-    // This one is proved and not run, since the routes have just compared the same rows.
+    // These are proved and not run, since the routes have just compared the same rows.
     if not tx.skips_proof {
       proved require if before.has_room_for_trains() { after.has_room_for_trains() }
+      proved require if before.obeys_suspensions(tx.now) { after.obeys_suspensions(tx.now) }
     }
   }
 }
@@ -396,4 +466,9 @@ fn remembers(earlier: Departure, later: Departure) -> Bool {
   had = earlier.details.platform
   (had == later.details.platform or later.former_platforms.has(had))
     and earlier.former_platforms.all(former => later.former_platforms.has(former))
+}
+
+// What a change may make of a held train.
+fn may_follow_hold(train: Departure, now: Moment) -> Bool {
+  not train.has_gone(now) or train.has_departed() or train.details.cancelled or train.day_is_up(now)
 }

@@ -3,7 +3,7 @@
 import tasks
 import ./access { admin_role, dispatcher_role, staff_role }
 import ./display { Setup }
-import ./samples { at, earthquake, moved, notice_of, train }
+import ./samples { at, delayed, earthquake, held, moved, notice_of, train }
 
 const key: Key = ("ueno", "a")
 
@@ -55,6 +55,17 @@ test "only dispatchers change departures, until they're forgotten" {
 test "only dispatchers suspend and resume platforms" {
   expect is_allowed(dispatcher_role, state => state.suspensions.put("ueno", ["3"]))
   expect not is_allowed(staff_role, state => state.suspensions.put("ueno", ["3"]))
+}
+
+test "a held train never just drops off" {
+  var before = sample_state(), tx = saved_state.fake_tx("dai", at("18:30"), dispatcher_role)
+  before.departures.put(key, held(train("18:05", "1")))
+
+  var after = copy before
+  delay = each(24, 25)
+  after.departures.put(key, delayed(train("18:05", "1"), delay))
+  saved_state.run_rules(before, after, edit tx)
+  expect (tx.broken_rule is none) == (delay == 25)
 }
 
 test "a train remembers every platform that it has had" {

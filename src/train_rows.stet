@@ -3,7 +3,7 @@ import ./cells {
   Grid, Row, all_within, cells_in, first_page, has_cells_for, ink, ink_of_rows, pack, shown_between,
   shows, width, wrap,
 }
-import ./departure { Departure }
+import ./departure { Departure, Details }
 import ./wording { Language, Length }
 
 // The neat ways to lay a train out, best first.
@@ -36,6 +36,13 @@ spec fn says_moved_to(remarks: [Char], platform: [Char], language: Language) -> 
   }
 }
 
+spec fn says_time_unknown(words: [Char], language: Language) -> Bool {
+  match language {
+    :ja => words == chars("発車時刻未定") or words == chars("時刻未定")
+    :en => words == chars("Delayed, time unknown") or words == chars("Delayed")
+  }
+}
+
 // Whether the remarks say that the train is cancelled if it is, or else where it has moved to.
 spec fn gives_the_news(remarks: [Char], train: Departure, language: Language) -> Bool {
   if train.details.cancelled {
@@ -53,6 +60,51 @@ pub spec fn shows_news(rows: [Row], train: Departure, language: Language) -> Boo
   }
 }
 
+// Whether the rows have these words and nothing else. The time comes twice if the remarks are on a
+// page of their own.
+spec fn has_only(rows: [Row], time: [Char], name: [Char], remarks: [Char]) -> Bool {
+  whole = ink_of_rows(rows)
+  whole == ink(time) + ink(name) + ink(remarks)
+    or whole == ink(time) + ink(remarks) + ink(name)
+    or whole == ink(time) + ink(name) + ink(time) + ink(remarks)
+}
+
+// Whether the remarks are any about the platform, and then just that the time is unknown.
+spec fn are_for_held(
+  remarks: [Char],
+  train: Departure,
+  language: Language,
+  names_platform: Bool,
+) -> Bool {
+  any length: Length {
+    any words: Row {
+      says_time_unknown(words, language)
+        and ink(remarks)
+          == ink(chars(platform_remark(train, language, length, names_platform))) + ink(words)
+    }
+  }
+}
+
+// Whether the rows say that the train's time is unknown, and besides that have only its timetabled
+// time, its name and its platform.
+pub spec fn shows_as_held(
+  rows: [Row],
+  train: Departure,
+  language: Language,
+  names_platform: Bool,
+) -> Bool {
+  any service: Length? {
+    any destination: Length {
+      any remarks: Row {
+        name = service_name(train, language, service)
+          + destination_name(train.details, language, destination)
+        has_only(rows, chars(train.details.clock_time()), name, remarks)
+          and are_for_held(remarks, train, language, names_platform)
+      }
+    }
+  }
+}
+
 // Whether the rows have the train's time, and the whole of its long or short destination.
 pub spec fn shows_heading(rows: [Row], train: Departure, language: Language) -> Bool {
   written = if language is :ja {
@@ -61,20 +113,20 @@ pub spec fn shows_heading(rows: [Row], train: Departure, language: Language) -> 
     train.details.destination.en
   }
 
-  shows(rows, chars(train.clock_time()))
+  shows(rows, chars(train.details.clock_time()))
     and (shows(rows, chars(written.long)) or shows(rows, chars(written.short)))
 }
 
 // Whether a page has cells enough for the train's time, a space and its short destination.
-pub spec fn has_cells_for_heading(grid: Grid, train: Departure, language: Language) -> Bool {
+pub spec fn has_cells_for_heading(grid: Grid, train: Details, language: Language) -> Bool {
   has_cells_for(
     grid,
-    chars(train.clock_time()) + [' '] + chars(train.details.destination.of(language).short),
+    chars(train.clock_time()) + [' '] + chars(train.destination.of(language).short),
   )
 }
 
 // Whether a page can hold the train's time and destination. Nothing is stored that fails this.
-pub fn can_show(grid: Grid, train: Departure, language: Language) -> Bool {
+pub fn can_show(grid: Grid, train: Details, language: Language) -> Bool {
   claim if has_cells_for_heading(grid, train, language) { result }
 
   time = train.clock_time().char_list()
@@ -90,23 +142,24 @@ pub fn lay_out(
   names_platform: Bool,
 ) -> List<Row> {
   claim all_within(result, grid.columns)
-  claim if can_show(grid, train, language) {
+  claim if can_show(grid, train.details, language) {
     shows_heading(first_page(result, grid), train, language)
   }
 
   claim shows_news(result, train, language)
+  claim if train.is_on_hold() { shows_as_held(result, train, language, names_platform) }
   claim any length: Length {
     shows(result, remarks_on(train, language, length, names_platform))
   }
 
-  time = train.clock_time().char_list()
+  time = train.details.clock_time().char_list()
   for shape in Shape.all {
     for (service_length, destination_length) in headings {
       for remarks_length in Length.all {
         rows = arrange(shape, grid, Words {
           time,
           service: service_name(train, language, service_length),
-          destination: destination_name(train, language, destination_length),
+          destination: destination_name(train.details, language, destination_length),
           remarks: remarks_on(train, language, remarks_length, names_platform),
         })
 
@@ -118,7 +171,7 @@ pub fn lay_out(
   wrapped(
     grid,
     time,
-    destination_name(train, language, :short),
+    destination_name(train.details, language, :short),
     remarks_on(train, language, :short, names_platform),
   )
 }
@@ -126,6 +179,7 @@ pub fn lay_out(
 fn arrange(shape: Shape, grid: Grid, words: Words) -> List<Row> {
   claim shows(result, words.time) and shows(result, words.destination)
   claim shows(result, words.remarks)
+  claim has_only(result, words.time, words.service + words.destination, words.remarks)
 
   Words { time, service, destination, remarks } = words
   name = spaced(service, destination)
@@ -151,6 +205,7 @@ fn wrapped(grid: Grid, time: [Char], destination: [Char], remarks: [Char]) -> Li
   }
 
   claim shows(result, remarks)
+  claim has_only(result, time, destination, remarks)
 
   heading = bare_heading(grid, time, destination)
   below = wrap(remarks, grid.columns)
@@ -200,8 +255,8 @@ fn spread(grid: Grid, left: [Char], right: [Char]) -> Row {
   left + List.filled(gap, ' ') + right
 }
 
-fn destination_name(train: Departure, language: Language, length: Length) -> Row {
-  train.details.destination.of(language).of(length).char_list()
+fn destination_name(train: Details, language: Language, length: Length) -> Row {
+  train.destination.of(language).of(length).char_list()
 }
 
 fn service_name(train: Departure, language: Language, length: Length?) -> Row {
@@ -215,27 +270,37 @@ fn service_name(train: Departure, language: Language, length: Length?) -> Row {
 // A platform change is worded to read correctly on the old platform and on the new one.
 fn remarks_on(train: Departure, language: Language, length: Length, names_platform: Bool) -> Row {
   claim gives_the_news(result, train, language)
+  claim if train.is_on_hold() { are_for_held(result, train, language, names_platform) }
 
   if train.details.cancelled { return cancellation(language).char_list() }
 
-  platform = if train.has_moved() {
+  spaced(
+    platform_remark(train, language, length, names_platform).char_list(),
+    delay_remark(train, language, length).char_list(),
+  )
+}
+
+fn platform_remark(
+  train: Departure,
+  language: Language,
+  length: Length,
+  names_platform: Bool,
+) -> Text {
+  if train.has_moved() {
     platform_change(language, length, train.details.platform)
   } else if names_platform {
     platform_name(language, length, train.details.platform)
   } else {
     ""
   }
+}
 
+fn delay_remark(train: Departure, language: Language, length: Length) -> Text {
+  claim if train.is_on_hold() { says_time_unknown(chars(result), language) }
+
+  if train.is_on_hold() { return time_unknown(language, length) }
   minutes = train.details.delay_minutes
-  delay: Text = if train.is_on_hold() {
-    time_unknown(language, length)
-  } else if minutes > 0 {
-    lateness(language, length, minutes)
-  } else {
-    ""
-  }
-
-  spaced(platform.char_list(), delay.char_list())
+  if minutes > 0 { lateness(language, length, minutes) } else { "" }
 }
 
 table cancellation(language: Language) -> Str {

@@ -64,17 +64,17 @@ test "a held train keeps its platform remark, and says that its time is unknown"
 }
 
 test "a page has to hold the time and the short destination" {
-  expect can_show(Grid { columns: 20, rows: 1 }, express(), :en)
-  expect not can_show(Grid { columns: 19, rows: 1 }, express(), :en)
-  expect can_show(Grid { columns: 14, rows: 1 }, express(), :ja)
-  expect not can_show(Grid { columns: 13, rows: 1 }, express(), :ja)
+  expect can_show(Grid { columns: 20, rows: 1 }, express().details, :en)
+  expect not can_show(Grid { columns: 19, rows: 1 }, express().details, :en)
+  expect can_show(Grid { columns: 14, rows: 1 }, express().details, :ja)
+  expect not can_show(Grid { columns: 13, rows: 1 }, express().details, :ja)
 }
 
 test "a destination that a page can hold only by breaking a word is shown" {
   departure =
     train("18:05", "1", bilingual("東松山", "東松山", "Higashimatsuyama", "Higashimatsuyama"))
-  expect can_show(Grid { columns: 11, rows: 2 }, departure, :en)
-  expect not can_show(Grid { columns: 10, rows: 2 }, departure, :en)
+  expect can_show(Grid { columns: 11, rows: 2 }, departure.details, :en)
+  expect not can_show(Grid { columns: 10, rows: 2 }, departure.details, :en)
   expect drawn(departure, 12, 2) == "18:05 Higash|imatsuyama"
   expect drawn(departure, 12, 3) == "18:05|Higashimatsu|yama"
   expect drawn(moved(departure, "3"), 12, 2) == "18:05 Higash|imatsuyama|18:05 Now|Plat.3"
