@@ -1,8 +1,9 @@
 # Platform Display Page Planner
 
 An HTTP service that gives each of a Japanese railway's displays a timed cycle of pages, suited to
-its platforms, size and languages. Dispatchers enter departures, platform changes and notices.
-Displays poll for what to show, and staff see which of them still show superseded information.
+its platforms, size and languages. Dispatchers enter departures, platform changes and notices, and
+hold trains or suspend platforms when a line stops. Displays poll for what to show, and staff see
+which of them still show superseded information.
 
 SPEC.md is the brief. NOTES.md has the open questions, and the choices made where it's silent.
 
@@ -38,6 +39,8 @@ Set up a display, enter a train, move it to another platform, and poll as the di
 
 Data from before polls had a `last_reply_at` still opens, but displays are `unconfirmed` at best
 until they send one. Once one has, a build from before then refuses the data, so keep a backup.
+Data from before holds opens too, with no train held or departed. A build from before holds may
+refuse data that this one has written.
 
 ## Routes
 Bodies are JSON, and times are RFC 3339. A *text* has a `long` and a `short` wording under each of
@@ -48,13 +51,14 @@ write safely, send an `Idempotency-Key` header.
 
 | Route | Who | What |
 |-|-|-|
-| `PUT /stations/:station` | admin | `platforms` |
+| `PUT /stations/:station` | admin | `platforms`. It keeps its suspensions, and a suspended platform can't be removed |
+| `POST /stations/:station/suspend`, `/resume` | dispatcher | `platforms`, left out for all. Answers with all that are now `suspended` |
 | `PUT`, `DELETE /stations/:station/displays/:id` | admin | `columns` (10 to 200 half-width cells), `rows` (1 to 40), `platforms` (left out for a concourse), `languages` (`["ja","en"]` if left out) |
 | `POST /stations/:station/displays/:id/token` | admin | Issues the display's token, in place of any earlier one |
-| `POST /stations/:station/departures` | dispatcher | `time`, `platform`, `destination` (a text), and optionally `service` (a text, such as Rapid), `delay_minutes` and `cancelled` |
+| `POST /stations/:station/departures` | dispatcher | `time`, `platform`, `destination` (a text), and optionally `service` (a text, such as Rapid), `delay_minutes`, `cancelled`, `held` and `departed` |
 | `PATCH`, `DELETE /stations/:station/departures/:id` | dispatcher | A new `platform` is a platform change |
 | `POST /notices`, and `PATCH`, `DELETE /notices/:id` | dispatcher | `urgent`, `text`, `places` (each a `station`, and its `platforms` unless it's for all), and optionally `ends_at` |
-| `GET /stations`, `/stations/:station/departures`, `/notices` | staff | Lists |
+| `GET /stations`, `/stations/:station/departures`, `/notices` | staff | Lists. A station has its `suspended` platforms. With `?held=true` or `false`, just the departures that are or aren't held now |
 | `GET /displays?station=&status=` | staff | Each display's `status`, `last_poll_at`, and that poll's `last_reply_at` or null. Both filters are optional |
 | `GET /stations/:station/displays/:id/cycle` | staff | What the display would be sent now |
 | `POST /poll` | display | `showing` and `last_reply_at`, the `version` and `issued_at` of the last reply that it received, if any |
@@ -70,6 +74,28 @@ A display's status is the first of these that applies:
 
 A restart forgets the polls that a failing disk couldn't save. After such a restart, a display with
 superseded pages may be listed only as `unconfirmed` or `out_of_contact`.
+
+## When a line stops
+A train is *overdue* from a minute after its time plus its delay, and then drops off the displays
+unless it's held. A held train is listed after the others, as 発車時刻未定 or "Delayed, time unknown".
+
+    api PATCH /stations/ueno/departures/$TRAIN '{"held": true}'
+    api POST /stations/ueno/suspend '{"platforms": ["2"]}'
+    api POST /stations/ueno/resume '{}'
+    api GET '/stations/ueno/departures?held=true'
+
+A suspended platform holds each train that hasn't gone and isn't cancelled, and any that comes later.
+Resuming releases them, **except those that are overdue or that a dispatcher held,** so look at
+`?held=true` afterwards. End each hold with a PATCH, or else it ends a day after the train's time:
+
+| PATCH | The train |
+|-|-|
+| `"departed": true` | Has gone at once |
+| `"cancelled": true` | Goes five minutes later, or when it's overdue if that's later |
+| `"held": false` | Goes by the clock again. That gets 409 `platform_suspended` or `train_overdue`, unless the same PATCH moves or delays it enough |
+
+Undoing either of the first two holds an overdue train again. `"held": true` gets 409 `cannot_hold`
+if the train would also be cancelled or departed.
 
 ## What a display does
 A poll's reply has a `version`, an `urgent_version`, `issued_at`, `next_poll_at`, `cycle_seconds`,
@@ -90,13 +116,25 @@ A poll's reply has a `version`, an `urgent_version`, `issued_at`, `next_poll_at`
 4. If a poll fails, do as `lost_contact` says: retry every 5 seconds, keep cycling, and from a
    page's `expires_at` show its `fallback` in its place.
 
+## Limits
+- Without contact, a held train's page lasts the usual three minutes, even if the train leaves
+  meanwhile. Nor can such a display learn that another train has `departed` early.
+- A poll that a display gave up on may reach the service after its next one, and is then taken as its
+  latest. If the pages changed and changed back while it was on its way, and the display then falls
+  silent, it's wrongly `current` for up to a minute.
+- If a page has no room for a train's remarks, they follow on the next, so a held train's time and
+  destination can be up for one page before "Delayed" is, as with any delay.
+- If the service's clock is set back, a train that dropped off just before its platform was suspended
+  comes back unheld. Suspending the platform again holds it.
+
 ## What's proved, and what's tested
 Proved for every input, from the stored rows to the cycle that's worked out for a poll:
 - No row or fallback in a cycle is wider than the display, and no page is taller. Kana and kanji
   count as two cells, and everything as at least one. Which other characters are wide is only tested.
 - Each train that's picked has its time in Japan and the whole of its long or short destination on
   one page, in each of the display's languages. No route or job can store a train and a display at
-  one station if the display has no room for that. Moving, delaying or cancelling needs no more room.
+  one station if the display has no room for that. Moving, delaying, holding or cancelling needs no
+  more room.
 - A page is never judged too small if it has the cells for the time, a space and the short
   destination, with one to spare on each row but the last.
 - A stored train that has moved is in the cycle on its new platform and on every old one, from three
@@ -105,6 +143,15 @@ Proved for every input, from the stored rows to the cycle that's worked out for 
 - A train's rows are together and in order on one page, or else have consecutive pages to themselves.
   A page of trains has nothing but the rows of upcoming trains that are or were on the display's
   platforms. A display isn't told that there are no departures while one is upcoming there.
+- A held train's rows say that its time is unknown. Besides that they have only its timetabled time,
+  its service, its destination and its platform remark, so no delay in minutes.
+- No route or job makes a held train count as gone unless it's then departed, cancelled or a day past
+  its time. A PATCH ends a hold only by one of those, or by releasing a train that isn't overdue:
+  with `"held": false`, or by moving it off the suspended platform that held it. A held train that's
+  cancelled stays for five minutes, or until it's overdue.
+- Every train on a suspended platform is held, cancelled or gone, after any change and as time goes
+  on. Suspending and resuming change only holds at that station, bring back no train that had gone,
+  and end no dispatcher's hold.
 - Every stored urgent notice that's in force for a display is in its cycle in both languages, with
   the whole of one wording in each. Urgent pages come first. Trains never change them, and nor does
   time until an urgent notice ends.
@@ -127,7 +174,7 @@ Where the proofs stop:
 - That stored trains fit stored displays is proved of each change, and old rows aren't looked at
   again. After an upgrade that counts a character as wider, PUT each display again, which checks
   them. Until a train that no longer fits is reworded, it runs on to a second page, and can't be
-  moved, delayed or cancelled.
+  moved, delayed, cancelled or held by a PATCH, or marked as departed.
 - A status takes the display's word for which reply it has.
 - The urgent promise also needs a display to keep its place, as described above.
 
@@ -137,9 +184,14 @@ Only tested:
   replies, a full disk and power cuts. Other tests have a display's polls overlap on a failing disk.
 - That a display that gets its replies is current by its second poll after a change or a restart.
 - That a PATCH changes all four of a text's wordings or none, with every subset of them.
-- The choice of the next trains and of wordings, and where rows break.
+- The choice and order of the next trains and the held ones, the choice of wordings, and where rows
+  break.
+- That resuming, a move or `"held": false` does release a train, that undoing a departure or a
+  cancellation holds it again, and that a held train isn't deleted unasked. src/stoppage.tests follows
+  one stoppage from start to end, and the model has holds and suspensions too.
 - The words for a delay or for an unchanged platform, the fallbacks' words, ordinary notices, and the
   order of pages beyond urgent ones coming first.
 - Sign-in, races and surviving crashes. slow/largest.sh runs a station that's at every limit.
+  Suspending or resuming 10,000 trains takes about a second there, and other writes wait for it.
 
 Who may change each table, and the quotas, are checked at run time on every change.
