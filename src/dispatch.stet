@@ -24,7 +24,9 @@ pub fn amended(was: Departure, asked: Amendment, suspended: [Platform], now: Mom
     asked.departed == true
       or asked.cancelled == true
       or result.day_is_up(now)
-      or (not result.has_gone(now) and (asked.held == false or is_moved_off_suspension))
+      or (not result.is_overdue(now)
+        and not result.has_gone(now)
+        and (asked.held == false or is_moved_off_suspension))
   }
 
   // Those who were waiting for it have five minutes to learn that it's cancelled.
