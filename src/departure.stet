@@ -108,6 +108,8 @@ pub fn Departure.overdue_at(self) -> Moment {
 pub fn Departure.is_overdue(self, now: Moment) -> Bool { @overdue_at() <= now }
 
 pub fn Departure.gone_at(self) -> Moment {
+  claim if @departed_at is none and @hold is none { result == @overdue_at() }
+
   if @departed_at is some(left) { return left }
 
   match @hold {
