@@ -1,13 +1,11 @@
 # Notes
 
 ## Open questions
-- **Does `"held": false` get 409 for an overdue train that isn't held?** Here it gets 200, since it
-  releases nothing. It does get 409 if the rest of the PATCH would hold the train, by moving it to a
-  suspended platform or by undoing what ended its hold. In a POST it's just the default.
-- **What does `"held": true` do once a train's day is up?** Here it's accepted, and the reply says
-  `"held": false`, since the hold has ended at once.
-- **Does `"platforms": []` suspend or resume every platform?** Here it changes none, though it means
-  all of them for a display or a notice, so that an empty selection can't release a station's trains.
+- **Is a moved train still listed once it's out of reach?** Here it is, since a platform change has to
+  appear on both platforms (rule 3). It gives up its place among the next running trains, so it hides
+  none, and its page doesn't expire early on its account.
+- **Is a train dropped if the only later one is out of reach too?** Here it is, since the ticket asks
+  only for a running train that leaves later. So just the very last is worth the run.
 
 ## What must always hold
 1. No row is wider than its display, and no page is taller.
@@ -27,6 +25,8 @@
     or lets it run before it's overdue, or once its day is up.
 11. Every train on a suspended platform is held, cancelled or gone.
 12. No display is sent a held train as on time, or with a delay in minutes.
+13. A train that's out of reach never takes the place of a later one that passengers can catch.
+14. A display whose `walk_minutes` is 0 drops no train, and none of its pages expires early.
 
 ## Other rules
 - A cycle has urgent notices, then trains, then other notices. Newer notices come first, and each
@@ -36,6 +36,13 @@
 - Trains and platform changes appear from three hours before the train's timetabled time.
 - A display lists as many of its next running trains as it has rows, and at least two. Up to as many
   cancelled trains that come before the last of those are listed too, and so is every moved train.
+- A running train is out of reach of a display from its `walk_minutes` before it's overdue. It's then
+  dropped from that display's next running trains, if one on the display's own platforms and within
+  its three hours leaves later. Last trains that leave together all stay.
+- Cancelled and held trains are never dropped, and don't count as leaving later. A dropped train hasn't
+  gone, and comes back if it's delayed enough or becomes the last.
+- A page expires by the time that one of its trains is due to be dropped. For a last train, that's once
+  it's out of reach and a later one has come within the three hours.
 - Trains are in the order that they'll leave, under their timetabled time in Japan.
 - Held trains don't count as running. They follow all the others, in timetable order and then in the
   order of entry. A display lists the first of those on its own platforms, as many as it has rows
@@ -48,14 +55,17 @@
   `"held": true` gets 409 if the train would also be cancelled or departed.
 - A held train that's cancelled goes five minutes later, or when it's overdue if that's later.
 - `"held": false` gets 409 if it would leave a held train overdue or on a suspended platform, unless
-  the PATCH also cancels it or sets `departed`.
+  the PATCH also cancels it or sets `departed`. That includes a train that the rest of the PATCH would
+  hold. For one that isn't held it gets 200, even if it's overdue, and in a POST it's just the default.
 - A held train has gone a day after its timetabled time. A new time doesn't then renew its hold.
+  `"held": true` is then accepted, and the reply says `"held": false`.
 - If a departure or cancellation that ended a hold is undone, and the train is overdue, it's held as
   it was before. If it isn't overdue, that hold is over, even if it was a dispatcher's.
 - A suspended platform holds each train that hasn't gone and isn't cancelled, even one that's entered,
   moved or reinstated there later. It brings back none that has gone, or that's entered overdue.
 - Such a train is released when its platform resumes or it's moved to one that isn't suspended, unless
   it's overdue or a dispatcher held it. Resuming a platform that isn't suspended releases nothing.
+- Suspending or resuming with `"platforms": []` gets 400.
 - Saving a station keeps its suspensions, and a platform that it adds isn't suspended.
 - A departure is deleted a day after it has gone, and a notice when it ends.
 - A train that's moved twice appears on all three platforms. One that's moved back is still marked
