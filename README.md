@@ -52,7 +52,7 @@ write safely, send an `Idempotency-Key` header.
 | Route | Who | What |
 |-|-|-|
 | `PUT /stations/:station` | admin | `platforms`. It keeps its suspensions, and a suspended platform can't be removed |
-| `POST /stations/:station/suspend`, `/resume` | dispatcher | `platforms`, left out for all. Answers with all that are now `suspended` |
+| `POST /stations/:station/suspend`, `/resume` | dispatcher | `platforms`, left out for all, and never empty. Answers with all that are now `suspended` |
 | `PUT`, `DELETE /stations/:station/displays/:id` | admin | `columns` (10 to 200 half-width cells), `rows` (1 to 40), `platforms` (left out for a concourse), `languages` (`["ja","en"]` if left out) |
 | `POST /stations/:station/displays/:id/token` | admin | Issues the display's token, in place of any earlier one |
 | `POST /stations/:station/departures` | dispatcher | `time`, `platform`, `destination` (a text), and optionally `service` (a text, such as Rapid), `delay_minutes`, `cancelled`, `held` and `departed` |

@@ -46,8 +46,12 @@ fn put(by: Admin, request: Request, station: Slug, form: StationForm) -> Respons
   })
 }
 
+// An empty list is refused, since a dispatcher who meant all of them would take 200 for success.
+type SomePlatforms = Platforms
+  where not it.is_empty(), "must name a platform, or be left out for all"
+
 // Without `platforms`, it's for all of the station's.
-data Selection { platforms: Platforms? = none }
+data Selection { platforms: SomePlatforms? = none }
 Selection is Json { null_is_none = false }
 
 data SuspensionView is Json { suspended: Platforms }
@@ -69,7 +73,7 @@ fn switch_platforms(
 ) -> Response {
   database.write(request, by.caller, (state, tx) => {
     all = error.found(state.stations.get(station)).platforms
-    chosen = selection.platforms else all
+    chosen: Platforms = selection.platforms else all
     state.check_platforms(station, chosen)
 
     earlier = state.suspended_at(station)

@@ -51,7 +51,6 @@ test "platforms are suspended and resumed by name or all at once, and listed in 
   with_ueno(() => {
     expect suspended_after("suspend", `{"platforms":["3"]}`) == `["3"]`
     expect suspended_after("suspend", `{"platforms":["3","1"]}`) == `["1","3"]`
-    expect suspended_after(each("suspend", "resume"), `{"platforms":[]}`) == `["1","3"]`
     expect suspended_after("resume", `{"platforms":["2","3"]}`) == `["1"]`
     expect suspended_after("suspend", "\{}") == `["1","2","3"]`
 
@@ -67,7 +66,12 @@ test "a refused suspension or resumption changes nothing" {
   with_ueno(() => {
     expect suspended_after("suspend", `{"platforms":["1"]}`) == `["1"]`
     verb = each("suspend", "resume")
-    for body in [`{"platforms":["1","2","9"]}`, `{"platforms":null}`, `{"platform":"2"}`] {
+    for body in [
+      `{"platforms":["1","2","9"]}`,
+      `{"platforms":[]}`,
+      `{"platforms":null}`,
+      `{"platform":"2"}`,
+    ] {
       expect dispatcher().post("/stations/ueno/{verb}", body).status() == 400
     }
 
