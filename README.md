@@ -53,13 +53,13 @@ write safely, send an `Idempotency-Key` header.
 |-|-|-|
 | `PUT /stations/:station` | admin | `platforms`. It keeps its suspensions, and a suspended platform can't be removed |
 | `POST /stations/:station/suspend`, `/resume` | dispatcher | `platforms`, left out for all, and never empty. Answers with all that are now `suspended` |
-| `PUT`, `DELETE /stations/:station/displays/:id` | admin | `columns` (10 to 200 half-width cells), `rows` (1 to 40), `platforms` (left out for a concourse), `languages` (`["ja","en"]` if left out) |
+| `PUT`, `DELETE /stations/:station/displays/:id` | admin | `columns` (10 to 200 half-width cells), `rows` (1 to 40), `platforms` (left out for a concourse), `languages` (`["ja","en"]` if left out), `walk_minutes` (0 to 30, and 0 if left out) |
 | `POST /stations/:station/displays/:id/token` | admin | Issues the display's token, in place of any earlier one |
 | `POST /stations/:station/departures` | dispatcher | `time`, `platform`, `destination` (a text), and optionally `service` (a text, such as Rapid), `delay_minutes`, `cancelled`, `held` and `departed` |
 | `PATCH`, `DELETE /stations/:station/departures/:id` | dispatcher | A new `platform` is a platform change |
 | `POST /notices`, and `PATCH`, `DELETE /notices/:id` | dispatcher | `urgent`, `text`, `places` (each a `station`, and its `platforms` unless it's for all), and optionally `ends_at` |
 | `GET /stations`, `/stations/:station/departures`, `/notices` | staff | Lists. A station has its `suspended` platforms. With `?held=true` or `false`, just the departures that are or aren't held now |
-| `GET /displays?station=&status=` | staff | Each display's `status`, `last_poll_at`, and that poll's `last_reply_at` or null. Both filters are optional |
+| `GET /displays?station=&status=` | staff | Each display's settings, `status`, `last_poll_at`, and that poll's `last_reply_at` or null. Both filters are optional |
 | `GET /stations/:station/displays/:id/cycle` | staff | What the display would be sent now |
 | `POST /poll` | display | `showing` and `last_reply_at`, the `version` and `issued_at` of the last reply that it received, if any |
 | `GET /healthz` | anyone | Whether the service is up |

@@ -10,12 +10,15 @@ import ./wording { Language }
 pub type Languages = List<Language>
   where it.size == 1 or (it.size == 2 and it[0] != it[1]), "must be one or two different languages"
 
+pub type WalkMinutes = Int where 0 <= it <= 30
+
 // All that an admin may set.
 pub data Setup is Json {
   platforms: Platforms = [],  // With none, it serves the whole station, as on a concourse.
   columns: Columns,
   rows: RowCount,
   languages: Languages = [:ja, :en],
+  walk_minutes: WalkMinutes = 0,  // from the display to its trains
 }
 
 // `token_hash` is the SHA-256 of the token that it polls with, in hex.

@@ -1,7 +1,7 @@
 import tasks
-import server/scenarios { Reply }
+import server/scenarios { Reply, kill, start }
 import /src/samples { narita, train }
-import /src/scenes { admin, dispatcher, enter, with_ueno }
+import /src/scenes { admin, dispatcher, enter, staff, with_ueno }
 
 with scenarios
 
@@ -31,6 +31,30 @@ test "an impossible display is refused" {
     ] {
       expect admin().put(east, body).status() == 400
     }
+  })
+}
+
+fn put_with_walk(minutes: Str) -> Reply {
+  admin().put(east, `{"columns":24,"rows":2,"walk_minutes":` + minutes + "}")
+}
+
+fn listed_walk() -> Text { staff().get("/displays").json_at("items.0.walk_minutes") }
+
+test "a display's walk is 0 to 30 whole minutes, survives a crash, and is 0 if it's left out" {
+  with_ueno(() => {
+    for minutes in ["0", "30"] {
+      expect put_with_walk(minutes).json_at("walk_minutes") == minutes
+    }
+
+    for minutes in ["-1", "31", "1.5", `"3"`, "null", "true"] {
+      expect put_with_walk(minutes).status() == 400
+    }
+
+    kill()
+    start([])
+    expect listed_walk() == "30"
+    expect admin().put(east, `{"columns":24,"rows":2}`).json_at("walk_minutes") == "0"
+    expect listed_walk() == "0"
   })
 }
 
