@@ -3,7 +3,7 @@ import error
 import json { Json }
 import ./cells { Columns, Grid, RowCount }
 import ./departure { Departure, Details }
-import ./station { Platforms }
+import ./station { Platform, Platforms }
 import ./train_rows { has_cells_for_heading }
 import ./wording { Language }
 
@@ -25,6 +25,10 @@ pub data Setup is Json {
 pub data Display { setup: Setup, token_hash: Text? = none }
 
 pub fn Setup.grid(self) -> Grid { Grid { columns: @columns, rows: @rows } }
+
+pub fn Setup.serves(self, platform: Platform) -> Bool {
+  @platforms.is_empty() or @platforms.has(platform)
+}
 
 pub fn Setup.can_show(self, train: Details) -> Bool {
   // No train is refused if the page has cells enough for it in each of the display's languages.

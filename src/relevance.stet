@@ -2,7 +2,7 @@
 import ./departure { Departure }
 import ./display { Setup }
 import ./notice { Notice }
-import ./station { Platform }
+import ./reach { LastTrain, is_dropped }
 
 pub spec fn leaves_from_here(setup: Setup, train: Departure) -> Bool {
   setup.platforms.is_empty() or setup.platforms.has(train.details.platform)
@@ -18,12 +18,8 @@ pub fn may_matter(setup: Setup, train: Departure, now: Moment) -> Bool {
   claim result == (train.is_upcoming(now) and is_or_was_here(setup, train))
 
   train.is_upcoming(now)
-    and (serves(setup, train.details.platform)
-      or train.former_platforms.any(former => serves(setup, former)))
-}
-
-fn serves(setup: Setup, platform: Platform) -> Bool {
-  setup.platforms.is_empty() or setup.platforms.has(platform)
+    and (setup.serves(train.details.platform)
+      or train.former_platforms.any(former => setup.serves(former)))
 }
 
 // Returns the next few trains, the cancelled ones among them, and every platform change, in the
@@ -50,11 +46,18 @@ pub fn pick_trains(setup: Setup, trains: [Departure], now: Moment) -> List<Depar
   held = trains
     .filter(train => may_matter(setup, train, now) and train.is_on_hold())
     .sorted_by(train => train.details.time)
-  first_and_moved(setup, timed) + first_and_moved(setup, held)
+  last = reach.last_train(setup, trains, now)
+  first_and_moved(setup, timed, last, now) + first_and_moved(setup, held, last, now)
 }
 
-// Cancelled and moved trains don't use up the room for those that run here.
-fn first_and_moved(setup: Setup, candidates: [Departure]) -> List<Departure> {
+// Trains that are cancelled, moved away or dropped don't use up the room for the others. A moved
+// one is picked even once it's dropped, since a platform change has to appear.
+fn first_and_moved(
+  setup: Setup,
+  candidates: [Departure],
+  last: LastTrain?,
+  now: Moment,
+) -> List<Departure> {
   claim every train in candidates {
     if train.has_moved() { result.has(train) }
   }
@@ -70,7 +73,9 @@ fn first_and_moved(setup: Setup, candidates: [Departure]) -> List<Departure> {
         and cancelled == 0
         and every earlier in candidates[..at] { not leaves_from_here(setup, earlier) })
 
-    var is_next = running < wanted and serves(setup, train.details.platform)
+    var is_next = running < wanted
+      and setup.serves(train.details.platform)
+      and not is_dropped(setup, train, last, now)
     if is_next and train.details.cancelled {
       is_next = cancelled < wanted
       cancelled += 1
@@ -94,6 +99,6 @@ pub fn is_meant_for(notice: Notice, station: Str, setup: Setup) -> Bool {
 
   notice.details.places.any(place => {
     place.station == station
-      and (place.platforms.is_empty() or place.platforms.any(platform => serves(setup, platform)))
+      and (place.platforms.is_empty() or place.platforms.any(platform => setup.serves(platform)))
   })
 }

@@ -85,6 +85,50 @@ test "held trains with the same time keep their order" {
   expect pick_trains(two_rows_at([]), trains, at("18:00")) == trains[..2]
 }
 
+//// A display that's three minutes from platform 1. At 18:00, the 18:02 is just out of reach.
+
+const gate = Setup { platforms: ["1"], columns: 24, rows: 2, walk_minutes: 3 }
+
+fn at_gate(trains: [Departure], now: Moment = at("18:00")) -> Text {
+  pick_trains(gate, trains, now).map(train => train.details.clock_time()).join(" ")
+}
+
+fn running(clocks: [Str]) -> List<Departure> { clocks.map(clock => train(clock, "1")) }
+
+test "a train that's out of reach gives its place to a later one, until it's delayed enough" {
+  others = running(["18:20", "18:10"])
+  expect at_gate(others + [train("18:02", "1")], at("18:00") - 1us) == "18:02 18:10"
+  expect at_gate(others + [train("18:02", "1")]) == "18:10 18:20"
+  expect at_gate(others + [delayed(train("18:01", "1"), 1)]) == "18:10 18:20"
+  expect at_gate(others + [delayed(train("18:01", "1"), 2)]) == "18:01 18:10"
+}
+
+test "the last train stays, and so does one that leaves with it" {
+  expect at_gate(running(["18:02", "18:00", "18:01"])) == "18:02"
+  expect at_gate([train("18:02", "1"), delayed(train("17:52", "1"), 10)]) == "18:02 17:52"
+  expect at_gate([train("18:01", "1"), delayed(train("17:52", "1"), 10)]) == "17:52"
+}
+
+test "only a running train on its own platforms and within three hours counts as later" {
+  first = running(["18:01"])
+  expect at_gate(first + [cancelled(train("18:10", "1"))]) == "18:01 18:10"
+  expect at_gate(first + [held(train("18:10", "1"))]) == "18:01 18:10"
+  expect at_gate(first + [moved(train("18:10", "1"), "2")]) == "18:01 18:10"
+  expect at_gate(first + [Departure { ..train("18:10", "1"), departed_at: at("17:59") }]) == "18:01"
+  expect at_gate(first + [train("18:10", "2")]) == "18:01"
+  expect at_gate(first + [train("21:01", "1")]) == "18:01"
+  expect at_gate(first + [train("21:00", "1")]) == "21:00"
+  expect at_gate(first + [moved(train("18:10", "2"), "1")]) == "18:10"
+}
+
+test "cancelled, held and moved trains stay when they're out of reach, and hide no others" {
+  others = running(["18:10", "18:20", "18:30"])
+  expect at_gate(others + [cancelled(train("18:01", "1"))]) == "18:01 18:10 18:20"
+  expect at_gate(others + [held(train("18:01", "1"))]) == "18:10 18:20 18:01"
+  expect at_gate(others + [moved(train("18:01", "1"), "2")]) == "18:01 18:10 18:20"
+  expect at_gate(others + [moved(train("18:01", "2"), "1")]) == "18:01 18:10 18:20"
+}
+
 fn reaches(notice_platforms: Platforms, station: Str, platforms: Platforms) -> Bool {
   is_meant_for(notice_of(earthquake(), true, notice_platforms), station, two_rows_at(platforms))
 }
