@@ -3,6 +3,7 @@ import ./cells { Grid, Row, all_within, first_page, fits }
 import ./departure { Departure }
 import ./display { Setup }
 import ./page { Page, Topic, paginate, rows_of_pages }
+import ./relevance { Listed }
 import ./train_rows { shows_as_held, shows_heading, shows_news }
 import ./wording { Language }
 
@@ -26,21 +27,21 @@ spec fn reads_right(rows: [Row], setup: Setup, train: Departure, language: Langu
 }
 
 // Whether a passenger can read all about the train, in each of the display's languages.
-pub spec fn announces(pages: [Page], setup: Setup, train: Departure) -> Bool {
+pub spec fn announces(pages: [Page], setup: Setup, listed: Listed) -> Bool {
   every language in setup.languages {
     any rows: List<Row> {
-      has_train(pages, language, rows, setup.grid(), train.gone_at())
-        and reads_right(rows, setup, train, language)
+      has_train(pages, language, rows, setup.grid(), listed.until)
+        and reads_right(rows, setup, listed.train, language)
     }
   }
 }
 
-// Whether each row of the page is one of these trains', and the page ends by the time that one has
-// gone.
-pub spec fn lists_only(page: Page, setup: Setup, trains: [Departure]) -> Bool {
+// Whether each row of the page is one of these trains', and the page ends by the time that one is
+// no longer listed.
+pub spec fn lists_only(page: Page, setup: Setup, trains: [Listed]) -> Bool {
   every row in page.rows {
-    any train in trains {
-      rows_of(setup, train, page.topic.language).has(row) and page.ends_by(train.gone_at())
+    any listed in trains {
+      rows_of(setup, listed.train, page.topic.language).has(row) and page.ends_by(listed.until)
     }
   }
 }
@@ -61,23 +62,23 @@ spec fn is_run_for(
   language: Language,
   rows: [Row],
   grid: Grid,
-  gone_at: Moment,
+  until: Moment,
 ) -> Bool {
   carries(run, rows, grid) and every page in run {
-    page.topic.kind is :departures and page.topic.language == language and page.ends_by(gone_at)
+    page.topic.kind is :departures and page.topic.language == language and page.ends_by(until)
   }
 }
 
-// Whether consecutive pages carry a train's rows, and all end by the time that it has gone.
+// Whether consecutive pages carry a train's rows, and all end by `until`.
 pub spec fn has_train(
   pages: [Page],
   language: Language,
   rows: [Row],
   grid: Grid,
-  gone_at: Moment,
+  until: Moment,
 ) -> Bool {
   rows.size == 0 or any end in 0..=pages.size {
-    any start in 0..=end { is_run_for(pages[start..end], language, rows, grid, gone_at) }
+    any start in 0..=end { is_run_for(pages[start..end], language, rows, grid, until) }
   }
 }
 
@@ -88,11 +89,11 @@ proof fn train_in_run(
   language: Language,
   rows: [Row],
   grid: Grid,
-  gone_at: Moment,
+  until: Moment,
 ) {
   require 0 <= start <= end <= pages.size
-  require is_run_for(pages[start..end], language, rows, grid, gone_at)
-  claim has_train(pages, language, rows, grid, gone_at)
+  require is_run_for(pages[start..end], language, rows, grid, until)
+  claim has_train(pages, language, rows, grid, until)
 }
 
 pub proof fn more_pages_keep_train(
@@ -102,16 +103,16 @@ pub proof fn more_pages_keep_train(
   language: Language,
   rows: [Row],
   grid: Grid,
-  gone_at: Moment,
+  until: Moment,
 ) {
-  require has_train(pages, language, rows, grid, gone_at)
-  claim has_train(before + pages + after, language, rows, grid, gone_at)
+  require has_train(pages, language, rows, grid, until)
+  claim has_train(before + pages + after, language, rows, grid, until)
 
   all = before + pages + after
   prove every end in 0..=pages.size {
     every start in 0..=end {
-      if is_run_for(pages[start..end], language, rows, grid, gone_at) {
-        has_train(all, language, rows, grid, gone_at)
+      if is_run_for(pages[start..end], language, rows, grid, until) {
+        has_train(all, language, rows, grid, until)
       }
     }
   } by {
@@ -120,7 +121,7 @@ pub proof fn more_pages_keep_train(
 }
 
 // A train's rows in each language. They're empty in one that the display doesn't use.
-data Entry { ja: List<Row>, en: List<Row>, gone_at: Moment }
+data Entry { ja: List<Row>, en: List<Row>, until: Moment }
 
 fn Entry.rows(self, language: Language) -> [Row] {
   match language {
@@ -131,7 +132,7 @@ fn Entry.rows(self, language: Language) -> [Row] {
 
 spec fn has_entry(pages: [Page], setup: Setup, entry: Entry) -> Bool {
   every language in setup.languages {
-    has_train(pages, language, entry.rows(language), setup.grid(), entry.gone_at)
+    has_train(pages, language, entry.rows(language), setup.grid(), entry.until)
   }
 }
 
@@ -147,7 +148,7 @@ proof fn more_pages_keep_entries(
 
   prove every entry in entries {
     every language in setup.languages {
-      has_train(before + pages + after, language, entry.rows(language), setup.grid(), entry.gone_at)
+      has_train(before + pages + after, language, entry.rows(language), setup.grid(), entry.until)
     }
   } by {
     more_pages_keep_train(
@@ -157,16 +158,16 @@ proof fn more_pages_keep_entries(
       language,
       entry.rows(language),
       setup.grid(),
-      entry.gone_at,
+      entry.until,
     )
   }
 }
 
 // Whether the page has only these entries' rows, and ends with the first of those that it shows.
 spec fn is_made_of(page: Page, entries: [Entry]) -> Bool {
-  (any entry in entries { page.topic.ends_at == entry.gone_at }) and every row in page.rows {
+  (any entry in entries { page.topic.ends_at == entry.until }) and every row in page.rows {
     any entry in entries {
-      entry.rows(page.topic.language).has(row) and page.ends_by(entry.gone_at)
+      entry.rows(page.topic.language).has(row) and page.ends_by(entry.until)
     }
   }
 }
@@ -175,28 +176,34 @@ spec fn is_narrow(entry: Entry, grid: Grid) -> Bool {
   all_within(entry.ja, grid.columns) and all_within(entry.en, grid.columns)
 }
 
-pub fn train_pages(setup: Setup, trains: [Departure]) -> List<Page> {
+pub fn train_pages(setup: Setup, trains: [Listed]) -> List<Page> {
   claim every page in result {
     page.topic.kind is :departures and fits(page.rows, setup.grid())
   }
 
   claim every page in result {
-    any train in trains { page.topic.ends_at == train.gone_at() }
+    any listed in trains { page.topic.ends_at == listed.until }
   }
 
   claim every page in result { lists_only(page, setup, trains) }
 
-  claim every train in trains {
+  claim every listed in trains {
     every language in setup.languages {
-      has_train(result, language, rows_of(setup, train, language), setup.grid(), train.gone_at())
+      has_train(
+        result,
+        language,
+        rows_of(setup, listed.train, language),
+        setup.grid(),
+        listed.until,
+      )
     }
   }
 
-  entry_pages(setup, trains.map(train => entry_for(setup, train)))
+  entry_pages(setup, trains.map(listed => entry_for(setup, listed.train, listed.until)))
 }
 
-fn entry_for(setup: Setup, train: Departure) -> Entry {
-  claim is_narrow(result, setup.grid()) and result.gone_at == train.gone_at()
+fn entry_for(setup: Setup, train: Departure, until: Moment) -> Entry {
+  claim is_narrow(result, setup.grid()) and result.until == until
   claim every language in setup.languages {
     result.rows(language) == rows_of(setup, train, language)
   }
@@ -208,7 +215,7 @@ fn entry_for(setup: Setup, train: Departure) -> Entry {
   Entry {
     ja: if setup.languages.has(:ja) { rows_of(setup, train, :ja) } else { [] },
     en: if setup.languages.has(:en) { rows_of(setup, train, :en) } else { [] },
-    gone_at: train.gone_at(),
+    until,
   }
 }
 
@@ -263,7 +270,7 @@ fn in_each_language(setup: Setup, group: [Entry]) -> List<Page> {
       setup.languages[1],
       entry.rows(setup.languages[1]),
       setup.grid(),
-      entry.gone_at,
+      entry.until,
     )
   }
 
@@ -277,13 +284,13 @@ fn group_pages(grid: Grid, group: [Entry], language: Language) -> List<Page> {
   claim every page in result { page.topic.kind is :departures and fits(page.rows, grid) }
   claim every page in result { is_made_of(page, group) }
   claim every entry in group {
-    has_train(result, language, entry.rows(language), grid, entry.gone_at)
+    has_train(result, language, entry.rows(language), grid, entry.until)
   }
 
-  ends_at = group.map(entry => entry.gone_at).min()
+  ends_at = group.map(entry => entry.until).min()
   rows = group.flat_map(entry => copy entry.rows(language))
-  prove every entry in group { ends_at is some(end) and end <= entry.gone_at }
-  prove group.size == 0 or any entry in group { ends_at == entry.gone_at }
+  prove every entry in group { ends_at is some(end) and end <= entry.until }
+  prove group.size == 0 or any entry in group { ends_at == entry.until }
   prove rows.size == group.sum(entry => entry.rows(language).size)
   prove if group.size == 1 { rows == group[0].rows(language) } else { rows.size <= grid.rows }
   prove every at, entry in group { has_together(rows, entry.rows(language)) } by {
@@ -297,11 +304,11 @@ fn group_pages(grid: Grid, group: [Entry], language: Language) -> List<Page> {
   pages = paginate(grid, Topic { kind: :departures, language, ends_at }, rows)
   prove every entry in group {
     if entry.rows(language).size > 0 {
-      has_train(pages, language, entry.rows(language), grid, entry.gone_at)
+      has_train(pages, language, entry.rows(language), grid, entry.until)
     }
   } by {
     prove carries(pages, entry.rows(language), grid)
-    train_in_run(pages, 0, pages.size, language, entry.rows(language), grid, entry.gone_at)
+    train_in_run(pages, 0, pages.size, language, entry.rows(language), grid, entry.until)
   }
 
   pages

@@ -1,5 +1,9 @@
 import ./samples { at, drawn, moved, narita, train }
 
+fn pages_until_gone(setup: Setup, trains: [Departure]) -> List<Page> {
+  train_pages(setup, trains.map(it => Listed { train: it, until: it.gone_at() }))
+}
+
 test "each page of trains is followed by the same trains in the other language" {
   setup = Setup { platforms: ["1"], columns: 16, rows: 2 }
   trains = [
@@ -8,7 +12,7 @@ test "each page of trains is followed by the same trains in the other language" 
     train("18:15", "1", narita()),
     train("18:20", "1"),
   ]
-  pages = train_pages(setup, trains)
+  pages = pages_until_gone(setup, trains)
   expect drawn(pages) == [
     "18:05 東京|18:10 東京",
     "18:05 Tokyo|18:10 Tokyo",
@@ -24,12 +28,12 @@ test "each page of trains is followed by the same trains in the other language" 
 
 test "a display for several platforms names them, in its own languages" {
   setup = Setup { columns: 24, rows: 3, languages: [:en] }
-  expect drawn(train_pages(setup, [train("18:05", "1"), moved(train("18:10", "1"), "2")]))
+  expect drawn(pages_until_gone(setup, [train("18:05", "1"), moved(train("18:10", "1"), "2")]))
     == ["18:05 Tokyo   Platform 1|18:10 Tokyo   Now Plat.2"]
 }
 
 test "remarks that need their own page come straight after their train" {
   setup = Setup { platforms: ["1"], columns: 16, rows: 1 }
-  expect drawn(train_pages(setup, [moved(train("18:05", "1"), "2")]))
+  expect drawn(pages_until_gone(setup, [moved(train("18:05", "1"), "2")]))
     == ["18:05 東京", "18:05 →2番線", "18:05 Tokyo", "18:05 Now Plat.2"]
 }

@@ -5,7 +5,7 @@ import ./departure { Departure }
 import ./display { Setup }
 import ./notice { Notice }
 import ./page { Page, Topic, ink_of_pages, message_pages, urgent_among, urgent_come_first }
-import ./relevance { is_meant_for, is_or_was_here, leaves_from_here, pick_trains }
+import ./relevance { is_meant_for, is_or_was_here, leaves_from_here, pick_trains, until_gone }
 import ./wording { Bilingual, Language, Wording }
 
 const no_departures = Bilingual {
@@ -78,12 +78,12 @@ pub fn plan(
   // A platform change appears on the old platforms and on the new one.
   claim every train in trains {
     if train.has_moved() and train.is_upcoming(now) and is_or_was_here(setup, train) {
-      announces(result, setup, train)
+      announces(result, setup, until_gone(train))
     }
   }
 
   // Every other train that's picked appears too.
-  claim every train in pick_trains(setup, trains, now) { announces(result, setup, train) }
+  claim every listed in pick_trains(setup, trains, now) { announces(result, setup, listed) }
 
   // No other train appears, and no notice that's meant for somewhere else.
   claim every page in result {
@@ -118,14 +118,14 @@ pub fn plan(
   prove urgent_among(urgent) == urgent
   prove urgent_among(board) == []
   prove urgent_among(others) == []
-  prove every train in picked {
+  prove every listed in picked {
     every language in setup.languages {
       has_train(
         urgent + board + others,
         language,
-        rows_of(setup, train, language),
+        rows_of(setup, listed.train, language),
         setup.grid(),
-        train.gone_at(),
+        listed.until,
       )
     }
   } by {
@@ -134,9 +134,9 @@ pub fn plan(
       board,
       others,
       language,
-      rows_of(setup, train, language),
+      rows_of(setup, listed.train, language),
       setup.grid(),
-      train.gone_at(),
+      listed.until,
     )
   }
 

@@ -1,5 +1,5 @@
 // When a display drops a train that passengers can no longer walk to in time.
-import ./departure { Departure }
+import ./departure { Departure, lookahead }
 import ./display { Setup }
 
 // Whether the train is yet to leave from one of the display's platforms, at a time that's known.
@@ -8,27 +8,43 @@ pub fn runs_here(setup: Setup, train: Departure, now: Moment) -> Bool {
     and not (train.details.cancelled or train.is_on_hold() or train.has_gone(now))
 }
 
-// The last running train within a display's three hours. It's worth the run, so only those that
-// leave before it are dropped.
-pub data LastTrain { leaves_at: Moment }
-
-pub fn last_train(setup: Setup, trains: [Departure], now: Moment) -> LastTrain? {
-  var latest: Moment? = none
-  for train in trains {
-    if runs_here(setup, train, now) and train.is_upcoming(now) {
-      latest = max(train.expected(), latest else train.expected())
-    }
-  }
-
-  LastTrain { leaves_at: try latest }
+// Whether the train can decide when the display drops another, even from beyond its three hours.
+pub fn may_replace_another(setup: Setup, train: Departure, now: Moment) -> Bool {
+  setup.walk_minutes > 0 and runs_here(setup, train, now)
 }
 
-// When the display drops the train from its next running trains, if it does before it has gone.
-fn dropped_at(setup: Setup, train: Departure, last: LastTrain?, now: Moment) -> Moment? {
+// The last running train within a display's three hours. It's worth the run, so only those that
+// leave before it are dropped, until a later one comes within the three hours at `followed_from`.
+pub data LastTrain { leaves_at: Moment, followed_from: Moment? }
+
+pub fn last_train(setup: Setup, trains: [Departure], now: Moment) -> LastTrain? {
+  leaves_at = try trains
+    .filter_map(train => {
+      if runs_here(setup, train, now) and train.is_upcoming(now) { train.expected() } else { none }
+    })
+    .max()
+
+  followed_from = trains
+    .filter_map(train => {
+      is_later = runs_here(setup, train, now) and leaves_at < train.expected()
+      if is_later { train.details.time - lookahead } else { none }
+    })
+    .min()
+
+  LastTrain { leaves_at, followed_from }
+}
+
+// When the display is due to drop the train from its next running trains, unless it has gone first.
+pub fn dropped_at(setup: Setup, train: Departure, last: LastTrain?, now: Moment) -> Moment? {
   if setup.walk_minutes == 0 or not runs_here(setup, train, now) { return none }
 
+  LastTrain { leaves_at, followed_from } = try last
   out_of_reach_at = train.overdue_at() - 1m * setup.walk_minutes
-  if train.expected() < (try last).leaves_at { out_of_reach_at } else { none }
+  if train.expected() < leaves_at {
+    out_of_reach_at
+  } else {
+    max(out_of_reach_at, try followed_from)
+  }
 }
 
 pub fn is_dropped(setup: Setup, train: Departure, last: LastTrain?, now: Moment) -> Bool {

@@ -2,7 +2,7 @@
 import ./departure { Departure }
 import ./display { Setup }
 import ./notice { Notice }
-import ./reach { LastTrain, is_dropped }
+import ./reach { LastTrain, dropped_at, is_dropped }
 
 pub spec fn leaves_from_here(setup: Setup, train: Departure) -> Bool {
   setup.platforms.is_empty() or setup.platforms.has(train.details.platform)
@@ -22,19 +22,27 @@ pub fn may_matter(setup: Setup, train: Departure, now: Moment) -> Bool {
       or train.former_platforms.any(former => setup.serves(former)))
 }
 
+// A train that a display lists, and when it's due to stop.
+pub data Listed { train: Departure, until: Moment }
+
+pub spec fn until_gone(train: Departure) -> Listed { Listed { train, until: train.gone_at() } }
+
 // Returns the next few trains, the cancelled ones among them, and every platform change, in the
 // order that they leave. Then come the held trains, which are picked in the same way but apart, so
 // that neither kind hides the other.
-pub fn pick_trains(setup: Setup, trains: [Departure], now: Moment) -> List<Departure> {
+pub fn pick_trains(setup: Setup, trains: [Departure], now: Moment) -> List<Listed> {
   claim every train in trains {
     if train.has_moved() and train.is_upcoming(now) and is_or_was_here(setup, train) {
-      result.has(train)
+      result.has(until_gone(train))
     }
   }
 
-  claim every train in result {
+  claim every listed in result {
+    train = listed.train
     trains.has(train) and train.is_upcoming(now) and is_or_was_here(setup, train)
   }
+
+  claim every listed in result { now < listed.until <= listed.train.gone_at() }
 
   claim if any train in trains { train.is_upcoming(now) and leaves_from_here(setup, train) } {
     result.size > 0
@@ -57,16 +65,16 @@ fn first_and_moved(
   candidates: [Departure],
   last: LastTrain?,
   now: Moment,
-) -> List<Departure> {
+) -> List<Listed> {
   claim every train in candidates {
-    if train.has_moved() { result.has(train) }
+    if train.has_moved() { result.has(until_gone(train)) }
   }
 
-  claim every train in result { candidates.has(train) }
+  claim every listed in result { candidates.has(listed.train) }
   claim if any train in candidates { leaves_from_here(setup, train) } { result.size > 0 }
 
   wanted = max(setup.rows, 2)
-  var picked = List<Departure>(), running = 0, cancelled = 0
+  var picked = List<Listed>(), running = 0, cancelled = 0
   for at, train in candidates {
     invariant picked.size > 0
       or (running == 0
@@ -83,10 +91,20 @@ fn first_and_moved(
       running += 1
     }
 
-    if is_next or train.has_moved() { picked.push(train) }
+    if is_next or train.has_moved() {
+      picked.push(Listed { train, until: listed_until(setup, train, last, now) })
+    }
   }
 
   picked
+}
+
+fn listed_until(setup: Setup, train: Departure, last: LastTrain?, now: Moment) -> Moment {
+  if not train.has_moved() and dropped_at(setup, train, last, now) is some(moment) {
+    return min(moment, train.gone_at())
+  }
+
+  train.gone_at()
 }
 
 pub fn is_meant_for(notice: Notice, station: Str, setup: Setup) -> Bool {

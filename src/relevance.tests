@@ -5,7 +5,7 @@ fn two_rows_at(platforms: Platforms) -> Setup { Setup { platforms, columns: 24, 
 
 fn picked(platforms: Platforms, trains: [Departure]) -> Text {
   pick_trains(two_rows_at(platforms), trains, at("18:00"))
-    .map(train => train.details.clock_time())
+    .map(listed => listed.train.details.clock_time())
     .join(" ")
 }
 
@@ -82,7 +82,8 @@ test "every held train that has moved is listed, and counts only where it now is
 
 test "held trains with the same time keep their order" {
   trains = ["3", "1", "2"].map(platform => held(train("17:30", platform)))
-  expect pick_trains(two_rows_at([]), trains, at("18:00")) == trains[..2]
+  expect pick_trains(two_rows_at([]), trains, at("18:00")).map(listed => listed.train)
+    == trains[..2]
 }
 
 //// A display that's three minutes from platform 1. At 18:00, the 18:02 is just out of reach.
@@ -90,7 +91,7 @@ test "held trains with the same time keep their order" {
 const gate = Setup { platforms: ["1"], columns: 24, rows: 2, walk_minutes: 3 }
 
 fn at_gate(trains: [Departure], now: Moment = at("18:00")) -> Text {
-  pick_trains(gate, trains, now).map(train => train.details.clock_time()).join(" ")
+  pick_trains(gate, trains, now).map(listed => listed.train.details.clock_time()).join(" ")
 }
 
 fn running(clocks: [Str]) -> List<Departure> { clocks.map(clock => train(clock, "1")) }
@@ -127,6 +128,31 @@ test "cancelled, held and moved trains stay when they're out of reach, and hide 
   expect at_gate(others + [held(train("18:01", "1"))]) == "18:10 18:20 18:01"
   expect at_gate(others + [moved(train("18:01", "1"), "2")]) == "18:01 18:10 18:20"
   expect at_gate(others + [moved(train("18:01", "2"), "1")]) == "18:01 18:10 18:20"
+}
+
+fn first_listed_until(trains: [Departure]) -> Moment {
+  pick_trains(gate, trains, at("18:00"))[0].until
+}
+
+test "a train is listed until it's due to be dropped, or else until it has gone" {
+  (first, later) = (train("18:05", "1"), train("18:10", "1"))
+  expect first_listed_until([first, later]) == at("18:03")
+  expect first_listed_until([delayed(first, 2), later]) == at("18:05")
+  expect first_listed_until([first]) == at("18:06")
+  expect first_listed_until([first, cancelled(later)]) == at("18:06")
+  expect first_listed_until([cancelled(first), later]) == at("18:06")
+  expect first_listed_until([moved(train("18:05", "2"), "1"), later]) == at("18:06")
+}
+
+test "a last train is due to be dropped once a later one has come within three hours" {
+  expect first_listed_until(running(["18:05", "21:01"])) == at("18:03")
+  expect first_listed_until(running(["18:05", "21:05", "21:04"])) == at("18:04")
+  expect first_listed_until(running(["18:05", "21:07"])) == at("18:06")
+
+  // The 21:01 leaves before this one, and the 21:30 after it.
+  late = delayed(train("18:05", "1"), 200)
+  expect first_listed_until([late] + running(["21:01"])) == at("21:26")
+  expect first_listed_until([late] + running(["21:01", "21:30"])) == at("21:23")
 }
 
 fn reaches(notice_platforms: Platforms, station: Str, platforms: Platforms) -> Bool {

@@ -13,7 +13,8 @@ import ./display { Display, Setup }
 import ./notice { Notice }
 import ./page { Page, urgent_among, urgent_come_first }
 import ./plan { has_notice, urgent_notices, urgent_pages }
-import ./relevance { is_meant_for, is_or_was_here, leaves_from_here, pick_trains }
+import ./reach { may_replace_another }
+import ./relevance { is_meant_for, is_or_was_here, leaves_from_here, pick_trains, until_gone }
 import ./station { Platform, Platforms, Station }
 import ./version { Content, Version }
 
@@ -117,7 +118,8 @@ spec fn follows_suspension(
     and not (earlier.is_held(now) and train.has_gone(now))
 }
 
-// The station's trains that are upcoming, and are or were to leave from the display's platforms.
+// The station's trains that are upcoming, and are or were to leave from the display's platforms,
+// and any later ones that can decide when it drops those.
 fn State.trains_for(self, station: Str, setup: Setup, now: Moment) -> List<Departure> {
   claim every key: Key {
     if @departures.row(key) is some(train)
@@ -147,7 +149,10 @@ fn State.trains_for(self, station: Str, setup: Setup, now: Moment) -> List<Depar
       any key: Key { key.0 == station and @departures.row(key) == train }
     }
 
-    if relevance.may_matter(setup, row.value(), now) { trains.push(row.value()) }
+    train = row.value()
+    if relevance.may_matter(setup, train, now) or may_replace_another(setup, train, now) {
+      trains.push(train)
+    }
   }
 
   trains
@@ -192,7 +197,7 @@ pub fn State.pages_for(self, station: Str, setup: Setup, now: Moment) -> List<Pa
         and train.has_moved()
         and train.is_upcoming(now)
         and is_or_was_here(setup, train) {
-      announces(result, setup, train)
+      announces(result, setup, until_gone(train))
     }
   }
 
@@ -206,8 +211,8 @@ pub fn State.pages_for(self, station: Str, setup: Setup, now: Moment) -> List<Pa
   }
 
   // Every other train that's picked appears too.
-  claim every train in pick_trains(setup, @trains_for(station, setup, now), now) {
-    announces(result, setup, train)
+  claim every listed in pick_trains(setup, @trains_for(station, setup, now), now) {
+    announces(result, setup, listed)
   }
 
   // No other train appears, and no page outlasts a train that it shows.

@@ -3,7 +3,7 @@
 import tasks
 import ./access { admin_role, dispatcher_role, staff_role }
 import ./display { Setup }
-import ./samples { at, delayed, earthquake, held, moved, notice_of, train }
+import ./samples { at, delayed, drawn, earthquake, held, moved, notice_of, train }
 
 const key: Key = ("ueno", "a")
 
@@ -132,4 +132,15 @@ test "wherever else notices go, a display's pages are the same, and as cheap" (
   set_time_limit(2m)
   expect pages_within_a_megabyte(state_with_wide_notices(stations, platforms))
     == pages_within_a_megabyte(state_with_wide_notices(0, 0))
+}
+
+test "a stored train that isn't shown yet can end the last train's page early" {
+  var state = State {}
+  state.departures.put(("ueno", "a"), train("18:02", "1"))
+  state.departures.put(("ueno", "b"), train("21:01", "1"))
+  setup = Setup { platforms: ["1"], columns: 24, rows: 2, walk_minutes: 3 }
+  pages = state.pages_for("ueno", setup, at("18:00"))
+  expect drawn(pages) == ["18:02 東京", "18:02 Tokyo"]
+  expect pages.all(page => page.topic.ends_at == at("18:01"))
+  expect drawn(state.pages_for("ueno", setup, at("18:01"))) == ["21:01 東京", "21:01 Tokyo"]
 }
