@@ -16,6 +16,8 @@ pub fn bilingual(ja_long: Text, ja_short: Text, en_long: Text, en_short: Text) -
 
 pub fn tokyo() -> Bilingual { bilingual("東京", "東京", "Tokyo", "Tokyo") }
 
+pub fn takasaki() -> Bilingual { bilingual("高崎", "高崎", "Takasaki", "Takasaki") }
+
 pub fn narita() -> Bilingual {
   bilingual("成田空港第1ターミナル", "成田空港", "Narita Airport Terminal 1", "Narita Airport")
 }
@@ -28,6 +30,9 @@ pub fn haneda() -> Bilingual {
 pub fn at(clock: Str) -> Moment {
   time.parse("2027-03-01T{clock}:00+09:00") else panic("that isn't a time")
 }
+
+// A scene starts in the evening, so this is on the next day.
+pub fn morning(clock: Str) -> Moment { at(clock) + 24h }
 
 pub fn train(clock: Str, platform: Platform, destination: Bilingual = tokyo()) -> Departure {
   Departure { details: Details { time: at(clock), platform, destination } }

@@ -1,6 +1,6 @@
 // Helpers for the tests that run the real server on a simulated network, disk and clock.
 import json
-import server/scenarios { TestClient, as_user }
+import server/scenarios { TestClient, as_user, wait }
 import ./cycle { Cycle }
 import ./departure { Departure }
 import ./main
@@ -30,6 +30,11 @@ pub fn with_ueno(scene: fn()) {
     expect admin().put("/stations/ueno", `{"platforms":["1","2","3"]}`).status() == 201
     scene()
   })
+}
+
+// A wait is cut to whole milliseconds, so it's rounded up here.
+pub fn wait_until(moment: Moment) {
+  if Clock.now() < moment { wait(moment - Clock.now() + 999us) }
 }
 
 // Enters a departure at ueno, and returns its path.

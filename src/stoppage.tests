@@ -1,9 +1,9 @@
 // A morning on which the line stops, followed on three displays from the first hold to the last.
 import json
-import server/scenarios { Reply, TestClient, kill, start, wait }
+import server/scenarios { Reply, TestClient, kill, start }
 import ./departure { Details }
-import ./samples { at, bilingual }
-import ./scenes { admin, dispatcher, install, poll, staff, with_server }
+import ./samples { morning, takasaki }
+import ./scenes { admin, dispatcher, install, poll, staff, wait_until, with_server }
 
 with scenarios
 
@@ -24,17 +24,13 @@ table Train | clock: Str | platform: Str {
 
 data Ueno { one: TestClient, narrow: TestClient, two: TestClient, ids: Map<Train, Text> = Map() }
 
-// A scene starts in the evening, so this is on the next day.
-fn morning(clock: Str) -> Moment { at(clock) + 24h }
-
-// A wait is cut to whole milliseconds, so it's rounded up here.
-fn wait_until(moment: Moment) {
-  if Clock.now() < moment { wait(moment - Clock.now() + 999us) }
-}
-
 fn Ueno.enter(edit self, train: Train) -> Reply {
-  destination = bilingual("高崎", "高崎", "Takasaki", "Takasaki")
-  details = Details { time: morning(train.clock), platform: train.platform, destination }
+  details = Details {
+    time: morning(train.clock),
+    platform: train.platform,
+    destination: takasaki(),
+  }
+
   reply = dispatcher().post(departures, json.encode(details))
   @ids[train] = reply.text_at("id")
   reply
