@@ -18,6 +18,7 @@ with scenarios
 type Stop = oji | ojima
 type Track = Int where 1 <= it <= 3
 type Pick = Int where 0 <= it <= 3
+type Walk = Int where 0 <= it <= 30
 
 table Span | minutes: Int {
   brief    | 1
@@ -48,6 +49,7 @@ type Action =
   | suspend(Stop, Track?)
   | resume(Stop, Track?)
   | delete(Pick)
+  | set_walk(Pick, Walk)
   | post(Stop, Track?, Bool, Span?)
   | withdraw(Pick)
   | poll(Pick)
@@ -101,6 +103,7 @@ data Board {
   stop: Stop,
   track: Track?,
   client: TestClient,
+  walk: Walk = 0,
   held: (Cycle, List<Line>)? = none,
   latest: Report? = none,
   saved: Report? = none,  // what `latest` goes back to if the power is cut
@@ -152,6 +155,21 @@ fn Train.line(self, language: Language, names_track: Bool) -> Line {
   Line { kind: :departures, language, text, ends_at: @goes_at(), or_later_by }
 }
 
+fn Board.has_running(self, train: Train) -> Bool {
+  train.stop == @stop
+    and (@track is none or @track == train.track())
+    and not (train.cancelled or train.held or train.departed)
+}
+
+// The first moment when the train is out of reach, and a later one is within three hours.
+fn Railway.drops_at(self, board: Board, train: Train) -> Moment? {
+  if board.walk == 0 or not board.has_running(train) { return none }
+  @trains
+    .filter(other => board.has_running(other) and other.leaves_at() > train.leaves_at())
+    .map(later => max(train.leaves_at() + 1m - 1m * board.walk, later.time - 3h))
+    .min()
+}
+
 fn Railway.train_lines(self, board: Board, now: Moment) -> List<Line> {
   var lines = List<Line>(), running = 0, cancelled = 0, held = 0
   in_order = @trains.sorted_by(
@@ -168,13 +186,17 @@ fn Railway.train_lines(self, board: Board, now: Moment) -> List<Line> {
       running < 2 and (not train.cancelled or cancelled < 2)
     }
 
-    is_next = is_here and has_room
+    drops_at = min(@drops_at(board, train) else train.goes_at(), train.goes_at())
+    is_next = is_here and has_room and now < drops_at
     if is_next {
       if train.held { held += 1 } else if train.cancelled { cancelled += 1 } else { running += 1 }
     }
 
-    if is_next or Set.of(train.tracks).size > 1 {
-      lines += Language.all.map(language => train.line(language, board.track is none))
+    has_moved = Set.of(train.tracks).size > 1
+    if not (is_next or has_moved) { continue }
+    for language in Language.all {
+      line = train.line(language, board.track is none)
+      lines.push(if has_moved { line } else { Line { ..line, ends_at: drops_at } })
     }
   }
 
@@ -277,11 +299,15 @@ fn Train.end_hold_after_a_day(edit self, now: Moment) {
 
 fn Board.id(self) -> Text { "d{@track else 0}" }
 
+fn setup_for(track: Track?, walk: Walk) -> Text {
+  platforms: List<Text> = if track is some(number) { ["{number}"] } else { [] }
+  setup = json.object().put("columns", 60).put("rows", 1).put("platforms", platforms)
+  if walk == 0 { setup.finish() } else { setup.put("walk_minutes", walk).finish() }
+}
+
 fn install(stop: Stop, track: Track?) -> Board {
   path = "/stations/{stop.name}/displays/d{track else 0}"
-  platforms: List<Text> = if track is some(number) { ["{number}"] } else { [] }
-  setup = json.object().put("columns", 60).put("rows", 1).put("platforms", platforms).finish()
-  expect admin().put(path, setup).status() == 201
+  expect admin().put(path, setup_for(track, 0)).status() == 201
   Board { stop, track, client: holder_of(path, admin().post("{path}/token", "").text_at("token")) }
 }
 
@@ -379,6 +405,12 @@ fn Railway.take_action(edit self, action: Action, step: Int) {
     :resume(stop, track) => @switch(stop, track, suspends: false)
     :delete(pick) => if not @trains.is_empty() {
       expect dispatcher().delete(@trains.remove(pick % @trains.size).path).status() == 204
+    }
+    :set_walk(pick, walk) => {
+      edit board = @boards[pick]
+      path = "/stations/{board.stop.name}/displays/{board.id()}"
+      expect admin().put(path, setup_for(board.track, walk)).status() == 200
+      board.walk = walk
     }
     :post(stop, track, urgent, span) => {
       platforms: station.Platforms = if track is some(number) { ["{number}"] } else { [] }
@@ -556,6 +588,22 @@ test "holds and suspensions at a busy station go as the model says" (day: LongDa
         | :pass_a_day
     )
   )
+}
+
+// A generated day seldom has a walk, and trains to drop, at one display.
+test "displays that are far from their trains go as the model says" (day: LongDay) {
+  set_time_limit(5m)
+  before: List<Action> = [
+    :set_walk(0, 3),
+    :set_walk(1, 5),
+    :set_walk(2, 30),
+    :enter(:oji, 1, :brief),
+    :enter(:oji, 2, :medium),
+    :enter(:oji, 1, :medium),
+    :enter(:oji, 1, :too_soon),
+  ]
+
+  play(before + day.filter(action => action is not :post(..) | :withdraw(_) | :pass_a_day))
 }
 
 // Generated days seldom do this much to one display within a minute.
