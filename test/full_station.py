@@ -68,10 +68,11 @@ LONGEST = bilingual(LONGEST_JA, LONGEST_JA, LONGEST_EN, LONGEST_EN)
 
 
 def add_display(number):
-    """The first is the smallest that there can be, and the second is the largest."""
+    """The first is the smallest that there can be, and the second is the largest. Half have a walk."""
     setups = [{"columns": 10, "rows": 1}, {"columns": 200, "rows": 40}]
     usual = {"columns": 32, "rows": 3, "platforms": [PLATFORMS[number % 100]]}
     setup = setups[number] if number < len(setups) else usual
+    setup["walk_minutes"] = 30 if number % 2 else 0
     path = f"{STATION}/displays/d{number}"
     call("PUT", path, setup, 201)
     return setup, call("POST", f"{path}/token", status=201)["token"]
