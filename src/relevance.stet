@@ -2,7 +2,7 @@
 import ./departure { Departure }
 import ./display { Setup }
 import ./notice { Notice }
-import ./reach { LastTrain, dropped_at, is_dropped }
+import ./reach { LastTrain, can_catch, dropped_at, is_dropped, is_dropped_by, is_due_here }
 
 pub spec fn leaves_from_here(setup: Setup, train: Departure) -> Bool {
   setup.platforms.is_empty() or setup.platforms.has(train.details.platform)
@@ -48,6 +48,33 @@ pub fn pick_trains(setup: Setup, trains: [Departure], now: Moment) -> List<Liste
     result.size > 0
   }
 
+  // A train that passengers can catch is left out only for a display's worth of others that they
+  // can.
+  claim every train in trains {
+    if can_catch(setup, train, now) {
+      result.any(listed => listed.train == train)
+        or result.count(listed => can_catch(setup, listed.train, now)) >= max(setup.rows, 2)
+    }
+  }
+
+  // However long the walk is, a display that has running trains lists one.
+  claim if any train in trains { is_due_here(setup, train, now) } {
+    any listed in result { is_due_here(setup, listed.train, now) }
+  }
+
+  // A train that hasn't moved is listed for just as long as it's neither gone nor dropped.
+  claim every listed in result {
+    every moment: Moment {
+      if not listed.train.has_moved() and now <= moment < listed.train.gone_at() {
+        (listed.until <= moment) == is_dropped_by(setup, listed.train, trains, now, moment)
+      }
+    }
+  }
+
+  claim every listed in result {
+    if setup.walk_minutes == 0 or listed.train.has_moved() { listed == until_gone(listed.train) }
+  }
+
   timed = trains
     .filter(train => may_matter(setup, train, now) and not train.is_on_hold())
     .sorted_by(train => train.expected())
@@ -55,7 +82,39 @@ pub fn pick_trains(setup: Setup, trains: [Departure], now: Moment) -> List<Liste
     .filter(train => may_matter(setup, train, now) and train.is_on_hold())
     .sorted_by(train => train.details.time)
   last = reach.last_train(setup, trains, now)
-  first_and_moved(setup, timed, last, now) + first_and_moved(setup, held, last, now)
+  first = first_and_moved(setup, timed, last, now)
+
+  // A train that's out of reach leaves before any that isn't, and so has been dropped.
+  prove every train in trains {
+    if can_catch(setup, train, now) {
+      timed.has(train) and takes_room(setup, train, last, now) and every listed in first {
+        if takes_room(setup, listed.train, last, now) { can_catch(setup, listed.train, now) }
+      }
+    }
+  }
+
+  prove if any train in trains { can_catch(setup, train, now) } {
+    first.count(listed => takes_room(setup, listed.train, last, now))
+      <= first.count(listed => can_catch(setup, listed.train, now))
+  }
+
+  prove if any train in trains { is_due_here(setup, train, now) } {
+    any train in timed { takes_room(setup, train, last, now) }
+  }
+
+  prove if any train in trains { is_due_here(setup, train, now) } {
+    any listed in first { takes_room(setup, listed.train, last, now) }
+  }
+
+  first + first_and_moved(setup, held, last, now)
+}
+
+spec fn may_be_next(setup: Setup, train: Departure, last: LastTrain?, now: Moment) -> Bool {
+  leaves_from_here(setup, train) and not is_dropped(setup, train, last, now)
+}
+
+spec fn takes_room(setup: Setup, train: Departure, last: LastTrain?, now: Moment) -> Bool {
+  may_be_next(setup, train, last, now) and not train.details.cancelled
 }
 
 // Trains that are cancelled, moved away or dropped don't use up the room for the others. A moved
@@ -70,8 +129,20 @@ fn first_and_moved(
     if train.has_moved() { result.has(until_gone(train)) }
   }
 
-  claim every listed in result { candidates.has(listed.train) }
-  claim if any train in candidates { leaves_from_here(setup, train) } { result.size > 0 }
+  claim every listed in result {
+    train = listed.train
+    candidates.has(train)
+      and listed.until == listed_until(setup, train, last, now)
+      and (train.has_moved() or not is_dropped(setup, train, last, now))
+  }
+
+  claim if any train in candidates { may_be_next(setup, train, last, now) } { result.size > 0 }
+  claim every train in candidates {
+    if takes_room(setup, train, last, now) {
+      result.any(listed => listed.train == train)
+        or result.count(listed => takes_room(setup, listed.train, last, now)) >= max(setup.rows, 2)
+    }
+  }
 
   wanted = max(setup.rows, 2)
   var picked = List<Listed>(), running = 0, cancelled = 0
@@ -79,7 +150,13 @@ fn first_and_moved(
     invariant picked.size > 0
       or (running == 0
         and cancelled == 0
-        and every earlier in candidates[..at] { not leaves_from_here(setup, earlier) })
+        and every earlier in candidates[..at] { not may_be_next(setup, earlier, last, now) })
+    invariant running <= picked.count(listed => takes_room(setup, listed.train, last, now))
+    invariant every earlier in candidates[..at] {
+      if takes_room(setup, earlier, last, now) {
+        running >= wanted or picked.any(listed => listed.train == earlier)
+      }
+    }
 
     var is_next = running < wanted
       and setup.serves(train.details.platform)

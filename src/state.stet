@@ -13,7 +13,7 @@ import ./display { Display, Setup }
 import ./notice { Notice }
 import ./page { Page, urgent_among, urgent_come_first }
 import ./plan { has_notice, urgent_notices, urgent_pages }
-import ./reach { may_replace_another }
+import ./reach { may_replace_another, runs_here }
 import ./relevance { is_meant_for, is_or_was_here, leaves_from_here, pick_trains, until_gone }
 import ./station { Platform, Platforms, Station }
 import ./version { Content, Version }
@@ -118,14 +118,16 @@ spec fn follows_suspension(
     and not (earlier.is_held(now) and train.has_gone(now))
 }
 
+spec fn has_bearing(setup: Setup, train: Departure, now: Moment) -> Bool {
+  (train.is_upcoming(now) and is_or_was_here(setup, train))
+    or (setup.walk_minutes > 0 and runs_here(setup, train, now))
+}
+
 // The station's trains that are upcoming, and are or were to leave from the display's platforms,
 // and any later ones that can decide when it drops those.
 fn State.trains_for(self, station: Str, setup: Setup, now: Moment) -> List<Departure> {
   claim every key: Key {
-    if @departures.row(key) is some(train)
-        and key.0 == station
-        and train.is_upcoming(now)
-        and is_or_was_here(setup, train) {
+    if @departures.row(key) is some(train) and key.0 == station and has_bearing(setup, train, now) {
       result.has(train)
     }
   }
@@ -139,8 +141,7 @@ fn State.trains_for(self, station: Str, setup: Setup, now: Moment) -> List<Depar
     invariant every key: Key {
       if @departures.row(key) is some(train)
           and key.0 == station
-          and train.is_upcoming(now)
-          and is_or_was_here(setup, train) {
+          and has_bearing(setup, train, now) {
         _rest.rows_left().has(key) or trains.has(train)
       }
     }
