@@ -85,6 +85,13 @@ pub fn plan(
   // Every other train that's picked appears too.
   claim every listed in pick_trains(setup, trains, now) { announces(result, setup, listed) }
 
+  // No page of trains ends before one of those is due to come off.
+  claim every page in result {
+    if page.topic.kind is :departures {
+      any listed in pick_trains(setup, trains, now) { page.topic.ends_at == listed.until }
+    }
+  }
+
   // No other train appears, and no notice that's meant for somewhere else.
   claim every page in result {
     match page.topic.kind {

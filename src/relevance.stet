@@ -22,7 +22,7 @@ pub fn may_matter(setup: Setup, train: Departure, now: Moment) -> Bool {
       or train.former_platforms.any(former => setup.serves(former)))
 }
 
-// A train that a display lists, and when it's due to stop.
+// A train that a display lists, and when it's due to come off.
 pub data Listed { train: Departure, until: Moment }
 
 pub spec fn until_gone(train: Departure) -> Listed { Listed { train, until: train.gone_at() } }

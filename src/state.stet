@@ -223,6 +223,15 @@ pub fn State.pages_for(self, station: Str, setup: Setup, now: Moment) -> List<Pa
     }
   }
 
+  // Nor does a page of trains end before one of those is due to come off.
+  claim every page in result {
+    if page.topic.kind is :departures {
+      any listed in pick_trains(setup, @trains_for(station, setup, now), now) {
+        page.topic.ends_at == listed.until
+      }
+    }
+  }
+
   plan.plan(station, setup, @trains_for(station, setup, now), @notices_at(station), now)
 }
 
