@@ -40,7 +40,8 @@ Set up a display, enter a train, move it to another platform, and poll as the di
 Data from before polls had a `last_reply_at` still opens, but displays are `unconfirmed` at best
 until they send one. Once one has, a build from before then refuses the data, so keep a backup.
 Data from before holds opens too, with no train held or departed. A build from before holds may
-refuse data that this one has written.
+refuse data that this one has written. Displays from before `walk_minutes` have 0, and a build from
+before then refuses a display that this one has saved.
 
 ## Routes
 Bodies are JSON, and times are RFC 3339. A *text* has a `long` and a `short` wording under each of
@@ -74,6 +75,18 @@ A display's status is the first of these that applies:
 
 A restart forgets the polls that a failing disk couldn't save. After such a restart, a display with
 superseded pages may be listed only as `unconfirmed` or `out_of_contact`.
+
+## A display that's far from its trains
+A train is *out of reach* of a display from its `walk_minutes` before it's overdue. With 3, that's
+10:03:00 for the 10:05, or 10:13:00 if it's ten minutes late. The display then drops it, a later train
+takes its place, and its page expires at that moment. Other displays and the list of departures still
+have it.
+
+    api PUT /stations/ueno/displays/gate '{"columns": 48, "rows": 2, "walk_minutes": 3}'
+
+The last train is worth the run, so a train stays unless the display has a running one that leaves
+later, on its own platforms and within its three hours. Cancelled and held trains aren't dropped. A
+train that has changed platform stays too, but no longer takes up a place.
 
 ## When a line stops
 A train is *overdue* from a minute after its time plus its delay, and then drops off the displays
@@ -126,6 +139,8 @@ A poll's reply has a `version`, an `urgent_version`, `issued_at`, `next_poll_at`
   destination can be up for one page before "Delayed" is, as with any delay.
 - If the service's clock is set back, a train that dropped off just before its platform was suspended
   comes back unheld. Suspending the platform again holds it.
+- A display with a walk also looks at the trains beyond its three hours. With a week's 10,000 trains
+  entered, its cycle takes two or three times as long to plan, about 35 ms at a concourse.
 
 ## What's proved, and what's tested
 Proved for every input, from the stored rows to the cycle that's worked out for a poll:
@@ -143,6 +158,12 @@ Proved for every input, from the stored rows to the cycle that's worked out for 
 - A train's rows are together and in order on one page, or else have consecutive pages to themselves.
   A page of trains has nothing but the rows of upcoming trains that are or were on the display's
   platforms. A display isn't told that there are no departures while one is upcoming there.
+- A running train that passengers can catch is left off a display only if that lists at least as many
+  others that they can catch as it has rows, and at least two. However long its walk is, a display
+  that has running trains within its three hours lists one.
+- A listed train that hasn't moved isn't dropped yet. Its page ends by the time that it's out of reach
+  and a later running train is within the display's three hours, and it ends a page no sooner than
+  that unless it has gone. With a `walk_minutes` of 0, a train ends a page only by going.
 - A held train's rows say that its time is unknown. Besides that they have only its timetabled time,
   its service, its destination and its platform remark, so no delay in minutes.
 - No route or job makes a held train count as gone unless it's then departed, cancelled or a day past
@@ -157,7 +178,8 @@ Proved for every input, from the stored rows to the cycle that's worked out for 
   time until an urgent notice ends.
 - Each page is sent with its own kind, language and rows, a fallback, and at least five seconds.
   It expires after three minutes, or 30 and a cycle if it's urgent, or sooner when one of its trains
-  has gone or its notice ends. None has expired when it's issued, or does before `next_poll_at`.
+  has gone or is due to be dropped, or its notice ends. None has expired when it's issued, or does
+  before `next_poll_at`.
 - Two cycles have the same `version` just if their pages and the display's size are the same, and
   the same `urgent_version` just if their urgent pages and that size are. A page here is its rows,
   kind, language and end. This takes as given that SHA-256's first 128 bits don't collide.
@@ -184,8 +206,10 @@ Only tested:
   replies, a full disk and power cuts. Other tests have a display's polls overlap on a failing disk.
 - That a display that gets its replies is current by its second poll after a change or a restart.
 - That a PATCH changes all four of a text's wordings or none, with every subset of them.
-- The choice and order of the next trains and the held ones, the choice of wordings, and where rows
-  break.
+- That the trains which are listed are the first to leave, their order, the choice of cancelled and
+  held ones, the choice of wordings, and where rows break.
+- That a display whose `walk_minutes` is 0 is sent in every other way what it was before there were
+  walks. src/ticket_gates.tests follows one morning with walks, and the model has them too.
 - That resuming, a move or `"held": false` does release a train, that undoing a departure or a
   cancellation holds it again, and that a held train isn't deleted unasked. src/stoppage.tests follows
   one stoppage from start to end, and the model has holds and suspensions too.
