@@ -146,30 +146,30 @@ A poll's reply has a `version`, an `urgent_version`, `issued_at`, `next_poll_at`
 Proved for every input, from the stored rows to the cycle that's worked out for a poll:
 - No row or fallback in a cycle is wider than the display, and no page is taller. Kana and kanji
   count as two cells, and everything as at least one. Which other characters are wide is only tested.
-- Each train that's picked has its time in Japan and the whole of its long or short destination on
+- Each train that's listed has its time in Japan and the whole of its long or short destination on
   one page, in each of the display's languages. No route or job can store a train and a display at
   one station if the display has no room for that. Moving, delaying, holding or cancelling needs no
   more room.
-- A page is never judged too small if it has the cells for the time, a space and the short
-  destination, with one to spare on each row but the last.
+- A display is never judged too small for a train if a page has the cells for the time, a space and
+  the short destination, with one to spare on each row but the last.
 - A stored train that has moved is in the cycle on its new platform and on every old one, from three
   hours before its time until it has gone. Its remarks name the new platform, or say that it's
   cancelled. No route makes a train forget a platform.
 - A train's rows are together and in order on one page, or else have consecutive pages to themselves.
   A page of trains has nothing but the rows of upcoming trains that are or were on the display's
   platforms. A display isn't told that there are no departures while one is upcoming there.
-- A running train that passengers can catch is left off a display only if that lists at least as many
-  others that they can catch as it has rows, and at least two. However long its walk is, a display
-  that has running trains within its three hours lists one.
-- A listed train that hasn't moved isn't dropped yet. Its page ends by the time that it's out of reach
-  and a later running train is within the display's three hours, and it ends a page no sooner than
-  that unless it has gone. With a `walk_minutes` of 0, a train ends a page only by going.
+- A display leaves off a running train that's within reach and within its three hours only if it's
+  already full of such trains: as many as it has rows, and at least two. However long its walk is, a
+  display that has running trains within its three hours lists one.
+- A running train is dropped just when it's out of reach and a later running train is within the
+  display's three hours. It's then no longer listed, unless it has moved. With a `walk_minutes` of 0,
+  no train is dropped.
 - A held train's rows say that its time is unknown. Besides that they have only its timetabled time,
   its service, its destination and its platform remark, so no delay in minutes.
-- No route or job makes a held train count as gone unless it's then departed, cancelled or a day past
-  its time. A PATCH ends a hold only by one of those, or by releasing a train that isn't overdue:
-  with `"held": false`, or by moving it off the suspended platform that held it. A held train that's
-  cancelled stays for five minutes, or until it's overdue.
+- Short of deleting it, no route or job makes a held train count as gone unless it's then departed,
+  cancelled or a day past its time. A PATCH ends a hold only by one of those, or by releasing a train
+  that isn't overdue: with `"held": false`, or by moving it off the suspended platform that held it.
+  A held train that's cancelled goes five minutes later, or when it's overdue if that's later.
 - Every train on a suspended platform is held, cancelled or gone, after any change and as time goes
   on. Suspending and resuming change only holds at that station, bring back no train that had gone,
   and end no dispatcher's hold.
@@ -177,22 +177,25 @@ Proved for every input, from the stored rows to the cycle that's worked out for 
   the whole of one wording in each. Urgent pages come first. Trains never change them, and nor does
   time until an urgent notice ends.
 - Each page is sent with its own kind, language and rows, a fallback, and at least five seconds.
-  It expires after three minutes, or 30 and a cycle if it's urgent, or sooner when one of its trains
-  has gone or is due to be dropped, or its notice ends. None has expired when it's issued, or does
-  before `next_poll_at`.
+  It expires after three minutes, or 30 and a cycle if it's urgent, or sooner if its notice ends or
+  one of its trains is due to come off the display. A page of trains never expires sooner unless some
+  listed train is due to come off. No page has expired when it's issued, or does before `next_poll_at`.
 - Two cycles have the same `version` just if their pages and the display's size are the same, and
-  the same `urgent_version` just if their urgent pages and that size are. A page here is its rows,
-  kind, language and end. This takes as given that SHA-256's first 128 bits don't collide.
-- A display is reported as current only if it has a poll in the service's memory, and not just on
-  disk, that's within a minute of now, and both the version that it reported and the one that it was
-  sent are the one that a poll would get now. If it was sent another, it's reported as superseded.
-- A current display's `last_reply_at` is at most a minute before that poll, and not after it. In a
-  reply that was issued then, with the pages that the display should have, no page has expired.
+  the same `urgent_version` just if their urgent pages and that size are. Pages are the same if they
+  have the same rows, kind and language, and their notice or trains are due to come off at the same
+  time. This takes as given that SHA-256's first 128 bits don't collide.
+- A display is reported as current only if it has polled since the service started, within a minute
+  of now, and both reported and was sent the version that a poll would get now. If it was sent
+  another, it's reported as superseded.
+- A current display's `last_reply_at` is at most a minute before that poll, and not after it. So if
+  it has the reply that it says it has, none of its pages has expired.
 
 Where the proofs stop:
+- A held or cancelled train that hasn't gone is sure to be listed only if it has moved. Earlier ones
+  can fill a display, so a held train that's cancelled may be off it for all of its five minutes.
 - "Whole" leaves out spaces, which are dropped where a row breaks. Times are before the year 10000.
-- They take the store's word for its tables and indexes, and say nothing of a call that panics or
-  runs out of time or memory.
+- The proofs take the store's word for its tables and indexes, and say nothing of a call that panics
+  or runs out of time or memory.
 - That stored trains fit stored displays is proved of each change, and old rows aren't looked at
   again. After an upgrade that counts a character as wider, PUT each display again, which checks
   them. Until a train that no longer fits is reworded, it runs on to a second page, and can't be
@@ -206,8 +209,9 @@ Only tested:
   replies, a full disk and power cuts. Other tests have a display's polls overlap on a failing disk.
 - That a display that gets its replies is current by its second poll after a change or a restart.
 - That a PATCH changes all four of a text's wordings or none, with every subset of them.
-- That the trains which are listed are the first to leave, their order, the choice of cancelled and
-  held ones, the choice of wordings, and where rows break.
+- That the trains which are listed are the first to leave, that each is listed once, their order, the
+  choice of cancelled and held ones, the choice of wordings, and where rows break.
+- That a page doesn't expire early for a train on another page.
 - That a display whose `walk_minutes` is 0 is sent in every other way what it was before there were
   walks. src/ticket_gates.tests follows one morning with walks, and the model has them too.
 - That resuming, a move or `"held": false` does release a train, that undoing a departure or a
