@@ -1,0 +1,61 @@
+// An evening on which several held trains are cancelled together.
+import server/scenarios { TestClient }
+import ./samples { at, train }
+import ./scenes { admin, body_with, dispatcher, enter, install, poll, wait_until, with_ueno }
+import ./wording { Language }
+
+with scenarios
+
+fn enter_held(clock: Str) -> Text {
+  reply = dispatcher().post("/stations/ueno/departures", body_with(clock, `"held":true`))
+  expect reply.json_at("held") == "true"
+  "/stations/ueno/departures/{reply.text_at("id")}"
+}
+
+fn cancel(path: Str) {
+  expect dispatcher().patch(path, `{"cancelled":true}`).status() == 200
+}
+
+// Expects the display to list just these trains, each as cancelled in both languages.
+fn expect_cancelled(display: TestClient, clocks: [Str]) {
+  pages = poll(display).pages
+  for (language, words) in [(Language.ja, "東京運休"), (:en, "TokyoCancelled")] {
+    rows = pages.filter(page => page.language == language).flat_map(page => page.rows)
+    expect rows.map(row => row.replace(" ", "")) == clocks.map(clock => "{clock}{words}")
+  }
+}
+
+test "those who wait for an overdue train are told that it's cancelled, however many others are" {
+  with_ueno(() => {
+    displays = [install("one", ["1"], columns: 48), install("hall", [], columns: 48)]
+    with_walk = `{"columns":48,"rows":2,"walk_minutes":3}`
+    expect admin().put("/stations/ueno/displays/hall", with_walk).status() == 200
+    paths = ["17:30", "17:40", "17:50"].map(clock => enter_held(clock))
+
+    // The five minutes count from a moment during each request.
+    for path in paths[..2] { cancel(path) }
+    first_two_go_by = Clock.now() + 5m
+    wait_until(at("18:00") + 5s)
+    cancel(paths[2])
+    third_goes_by = Clock.now() + 5m
+    for display in displays { expect_cancelled(display, ["17:30", "17:40", "17:50"]) }
+
+    wait_until(first_two_go_by)
+    for display in displays { expect_cancelled(display, ["17:50"]) }
+    wait_until(third_goes_by)
+    for display in displays {
+      expect poll(display).pages.all(page => page.kind is :no_departures)
+    }
+  })
+}
+
+test "held trains that are cancelled before they're overdue are listed as other cancelled ones are" {
+  with_ueno(() => {
+    display = install("one", ["1"], columns: 48)
+    paths = ["18:20", "18:30", "18:40"].map(clock => enter(train(clock, "1")))
+    expect dispatcher().post("/stations/ueno/suspend", `{"platforms":["1"]}`).status() == 200
+    wait_until(at("18:10"))
+    for path in paths { cancel(path) }
+    expect_cancelled(display, ["18:20", "18:30"])
+  })
+}
