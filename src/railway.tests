@@ -193,7 +193,8 @@ fn Railway.train_lines(self, board: Board, now: Moment) -> List<Line> {
     }
 
     has_moved = Set.of(train.tracks).size > 1
-    if not (is_next or has_moved) { continue }
+    was_waited_for = train.cancelled and train.told_until is not none and train.is_overdue(now)
+    if not (is_next or has_moved or (is_here and was_waited_for)) { continue }
     for language in Language.all {
       line = train.line(language, board.track is none)
       lines.push(if has_moved { line } else { Line { ..line, ends_at: drops_at } })
@@ -615,6 +616,16 @@ test "any three things that follow an urgent notice go as the model says" {
 
   before: List<Action> = [:poll_everywhere, :post(:oji, 1, true, none)]
   play(before + events + [:poll_everywhere])
+}
+
+// A generated day seldom cancels more held trains together than a display has room for.
+test "a stoppage that ends in cancellations goes as the model says" {
+  set_time_limit(2m)
+  times: List<Span> = [:brief, :brief, :medium, :long]
+  entered = times.map(span => Action.enter(:oji, 1, span))
+  waited: List<Action> = [:suspend(:oji, 1), :pass(each(:brief, :medium, :long))]
+  cancelled: List<Action> = [:cancel(3), :cancel(0), :cancel(1), :cancel(2)]
+  play(entered + waited + cancelled + List.filled(5, Action.pass(:brief)))
 }
 
 // Generated days are seldom this busy at one platform.

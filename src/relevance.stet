@@ -14,6 +14,15 @@ pub spec fn is_or_was_here(setup: Setup, train: Departure) -> Bool {
     or any former in train.former_platforms { setup.platforms.has(former) }
 }
 
+// Whether people may still be waiting here for a train that's cancelled. Only one that was held
+// is still there once it's overdue.
+pub spec fn is_awaited_in_vain(setup: Setup, train: Departure, now: Moment) -> Bool {
+  train.details.cancelled
+    and train.is_overdue(now)
+    and not train.has_gone(now)
+    and leaves_from_here(setup, train)
+}
+
 pub fn may_matter(setup: Setup, train: Departure, now: Moment) -> Bool {
   claim result == (train.is_upcoming(now) and is_or_was_here(setup, train))
 
@@ -35,6 +44,10 @@ pub fn pick_trains(setup: Setup, trains: [Departure], now: Moment) -> List<Liste
     if train.has_moved() and train.is_upcoming(now) and is_or_was_here(setup, train) {
       result.has(until_gone(train))
     }
+  }
+
+  claim every train in trains {
+    if is_awaited_in_vain(setup, train, now) { result.has(until_gone(train)) }
   }
 
   claim every listed in result {

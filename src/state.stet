@@ -14,7 +14,7 @@ import ./notice { Notice }
 import ./page { Page, urgent_among, urgent_come_first }
 import ./plan { has_notice, urgent_notices, urgent_pages }
 import ./reach { may_replace_another, runs_here }
-import ./relevance { is_meant_for, is_or_was_here, leaves_from_here, pick_trains, until_gone }
+import ./relevance { is_awaited_in_vain, is_meant_for, is_or_was_here, leaves_from_here, pick_trains, until_gone }
 import ./station { Platform, Platforms, Station }
 import ./version { Content, Version }
 
@@ -198,6 +198,13 @@ pub fn State.pages_for(self, station: Str, setup: Setup, now: Moment) -> List<Pa
         and train.has_moved()
         and train.is_upcoming(now)
         and is_or_was_here(setup, train) {
+      announces(result, setup, until_gone(train))
+    }
+  }
+
+  // Those who are waiting for a held train are told that it's cancelled.
+  claim every id: Text {
+    if @departures.row((station, id)) is some(train) and is_awaited_in_vain(setup, train, now) {
       announces(result, setup, until_gone(train))
     }
   }
