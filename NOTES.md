@@ -27,6 +27,7 @@
 12. No display is sent a held train as on time, or with a delay in minutes.
 13. A train that's out of reach never takes the place of a later one that passengers can catch.
 14. A display whose `walk_minutes` is 0 drops no train, and none of its pages expires early.
+15. A held train that's cancelled is listed as cancelled for as long as it's overdue and hasn't gone.
 
 ## Other rules
 - A cycle has urgent notices, then trains, then other notices. Newer notices come first, and each
@@ -36,6 +37,8 @@
 - Trains and platform changes appear from three hours before the train's timetabled time.
 - A display lists as many of its next running trains as it has rows, and at least two. Up to as many
   cancelled trains that come before the last of those are listed too, and so is every moved train.
+- Every cancelled train that's overdue and hasn't gone is listed, in its usual order. Each counts
+  towards that limit on the other cancelled trains.
 - A running train is out of reach of a display from its `walk_minutes` before it's overdue. It's then
   dropped from that display's next running trains, if one on the display's own platforms and within
   its three hours leaves later. Last trains that leave together all stay.

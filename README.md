@@ -107,6 +107,9 @@ Resuming releases them, **except those that are overdue or that a dispatcher hel
 | `"cancelled": true` | Goes five minutes later, or when it's overdue if that's later |
 | `"held": false` | Goes by the clock again. That gets 409 `platform_suspended` or `train_overdue`, unless the same PATCH moves or delays it enough |
 
+While a cancelled train is overdue and hasn't gone, its platform's displays and the concourse's list
+it, however many others are cancelled.
+
 Undoing either of the first two holds an overdue train again. `"held": true` gets 409 `cannot_hold`
 if the train would also be cancelled or departed.
 
@@ -170,6 +173,8 @@ Proved for every input, from the stored rows to the cycle that's worked out for 
   cancelled or a day past its time. A PATCH ends a hold only by one of those, or by releasing a train
   that isn't overdue: with `"held": false`, or by moving it off the suspended platform that held it.
   A held train that's cancelled goes five minutes later, or when it's overdue if that's later.
+- A stored train that's cancelled and overdue, and hasn't gone, is in the cycle of its platform's
+  displays and the concourse's, and says that it's cancelled.
 - Every train on a suspended platform is held, cancelled or gone, after any change and as time goes
   on. Suspending and resuming change only holds at that station, bring back no train that had gone,
   and end no dispatcher's hold.
@@ -191,8 +196,8 @@ Proved for every input, from the stored rows to the cycle that's worked out for 
   it has the reply that it says it has, none of its pages has expired.
 
 Where the proofs stop:
-- A held or cancelled train that hasn't gone is sure to be listed only if it has moved. Earlier ones
-  can fill a display, so a held train that's cancelled may be off it for all of its five minutes.
+- A held train, or a cancelled one that isn't overdue, is sure to be listed only if it has moved.
+  Earlier ones can fill a display.
 - "Whole" leaves out spaces, which are dropped where a row breaks. Times are before the year 10000.
 - The proofs take the store's word for its tables and indexes, and say nothing of a call that panics
   or runs out of time or memory.
@@ -210,7 +215,7 @@ Only tested:
 - That a display that gets its replies is current by its second poll after a change or a restart.
 - That a PATCH changes all four of a text's wordings or none, with every subset of them.
 - That the trains which are listed are the first to leave, that each is listed once, their order, the
-  choice of cancelled and held ones, the choice of wordings, and where rows break.
+  choice of held ones and of other cancelled ones, the choice of wordings, and where rows break.
 - That a page doesn't expire early for a train on another page.
 - That a display whose `walk_minutes` is 0 is sent in every other way what it was before there were
   walks. src/ticket_gates.tests follows one morning with walks, and the model has them too.

@@ -36,9 +36,9 @@ pub data Listed { train: Departure, until: Moment }
 
 pub spec fn until_gone(train: Departure) -> Listed { Listed { train, until: train.gone_at() } }
 
-// Returns the next few trains, the cancelled ones among them, and every platform change, in the
-// order that they leave. Then come the held trains, which are picked in the same way but apart, so
-// that neither kind hides the other.
+// Returns the next few trains, the cancelled ones among them, every platform change and every
+// cancelled train that's overdue, in the order that they leave. Then come the held trains, which
+// are picked in the same way but apart, so that neither kind hides the other.
 pub fn pick_trains(setup: Setup, trains: [Departure], now: Moment) -> List<Listed> {
   claim every train in trains {
     if train.has_moved() and train.is_upcoming(now) and is_or_was_here(setup, train) {
@@ -139,7 +139,7 @@ fn first_and_moved(
   now: Moment,
 ) -> List<Listed> {
   claim every train in candidates {
-    if train.has_moved() { result.has(until_gone(train)) }
+    if train.has_moved() or is_awaited_in_vain(setup, train, now) { result.has(until_gone(train)) }
   }
 
   claim every listed in result {
@@ -171,9 +171,8 @@ fn first_and_moved(
       }
     }
 
-    var is_next = running < wanted
-      and setup.serves(train.details.platform)
-      and not is_dropped(setup, train, last, now)
+    is_here = setup.serves(train.details.platform)
+    var is_next = running < wanted and is_here and not is_dropped(setup, train, last, now)
     if is_next and train.details.cancelled {
       is_next = cancelled < wanted
       cancelled += 1
@@ -181,7 +180,8 @@ fn first_and_moved(
       running += 1
     }
 
-    if is_next or train.has_moved() {
+    is_awaited = is_here and train.details.cancelled and train.is_overdue(now)
+    if is_next or is_awaited or train.has_moved() {
       picked.push(Listed { train, until: listed_until(setup, train, last, now) })
     }
   }

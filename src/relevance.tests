@@ -80,6 +80,16 @@ test "every held train that has moved is listed, and counts only where it now is
   expect picked(["2"], trains) == "17:10 17:20 17:50"
 }
 
+test "a held train that's cancelled is listed once it's overdue, and takes a cancelled one's place" {
+  var trains = ["17:50", "17:30", "17:59", "18:00", "18:05"].map(clock => {
+    Departure { ..cancelled(train(clock, "1")), hold: :ended(:dispatcher, at("17:58")) }
+  })
+
+  trains += [train("18:30", "1"), train("18:40", "1")]
+  expect picked(["1"], trains) == "17:30 17:50 17:59 18:30 18:40"
+  expect picked([], trains) == picked(["1"], trains) and picked(["2"], trains) == ""
+}
+
 test "held trains with the same time keep their order" {
   trains = ["3", "1", "2"].map(platform => held(train("17:30", platform)))
   expect pick_trains(two_rows_at([]), trains, at("18:00")).map(listed => listed.train)

@@ -14,7 +14,9 @@ import ./notice { Notice }
 import ./page { Page, urgent_among, urgent_come_first }
 import ./plan { has_notice, urgent_notices, urgent_pages }
 import ./reach { may_replace_another, runs_here }
-import ./relevance { is_awaited_in_vain, is_meant_for, is_or_was_here, leaves_from_here, pick_trains, until_gone }
+import ./relevance {
+  is_awaited_in_vain, is_meant_for, is_or_was_here, leaves_from_here, pick_trains, until_gone,
+}
 import ./station { Platform, Platforms, Station }
 import ./version { Content, Version }
 
