@@ -29,11 +29,16 @@ test fallback_on {
   10, 1, :notice, :ja     => "係員に確認"
 }
 
-fn on_smallest_display(text: Text) -> Text {
+fn urgent_on(grid: Grid, wording: Wording) -> Text {
   topic = Topic { kind: :urgent, language: :ja, ends_at: none }
-  wording = Wording { long: text, short: text }
-  drawn(message_pages(Grid { columns: 10, rows: 1 }, topic, wording)).join(" / ")
+  drawn(message_pages(grid, topic, wording)).join(" / ")
 }
+
+fn on_one_row(columns: Columns, text: Text) -> Text {
+  urgent_on(Grid { columns, rows: 1 }, Wording { long: text, short: text })
+}
+
+fn on_smallest_display(text: Text) -> Text { on_one_row(10, text) }
 
 // A page with half of a number would send people to another platform, or at another time.
 test on_smallest_display {
@@ -41,4 +46,13 @@ test on_smallest_display {
   "のりば二十三番線へ"   => "のりば / 二十三番線 / へ"
   "再開１０：３０頃"     => "再開 / １０：３０ / 頃"
   "Platform#12"          => "Platform# / 12"
+}
+
+test "a full-width space is dropped where a row breaks, and takes two cells within one" {
+  wording = Wording { long: "高崎線運転見合せ\u{3000}再開は未定です。", short: "運休" }
+  expect urgent_on(Grid { columns: 16, rows: 2 }, wording) == "高崎線運転見合せ|再開は未定です。"
+  expect on_one_row(16, "高崎線運転見合せ\u{3000}") == "高崎線運転見合せ"
+  expect on_one_row(24, "運休\u{3000}高崎線") == "運休\u{3000}高崎線"
+  expect on_one_row(11, "Take\u{3000}a train") == "Take\u{3000}a / train"
+  expect on_one_row(11, "Trains\u{3000}late") == "Trains / late"
 }
