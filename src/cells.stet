@@ -31,8 +31,12 @@ claim every c: Char { char_width(c) >= 1 }
 
 pub spec fn cells_in(chars: [Char]) -> Int { chars.sum(c => char_width(c)) }
 
-// What a passenger can read, which is everything but the spaces.
-pub spec fn ink(chars: [Char]) -> [Char] { chars.filter(c => c != ' ') }
+// What a passenger can read, which is everything but the spaces. A wording has no other kinds.
+pub spec fn is_ink(c: Char) -> Bool { c != ' ' and c != '\u{3000}' }
+
+pub spec fn ink(chars: [Char]) -> [Char] { chars.filter(c => is_ink(c)) }
+
+pub spec fn begins_with_ink(row: [Char]) -> Bool { row.size > 0 and is_ink(row[0]) }
 
 pub spec fn ink_of_rows(rows: [Row]) -> [Char] { rows.flat_map(row => ink(row)) }
 
@@ -78,6 +82,7 @@ pub fn Grid.holds(self, rows: [Row]) -> Bool {
 // Breaks text into rows, between words where it can. Only the spaces at a break are dropped.
 pub fn wrap(chars: [Char], columns: Columns) -> List<Row> {
   claim all_within(result, columns)
+  claim every row in result { begins_with_ink(row) }
   claim ink_of_rows(result) == ink(chars)
 
   var rows = List<Row>(), start = 0
@@ -100,6 +105,7 @@ pub fn wrap(chars: [Char], columns: Columns) -> List<Row> {
 // Breaks text into as few rows as it can, by filling each one even if that splits a word.
 pub fn pack(chars: [Char], grid: Grid) -> List<Row> {
   claim all_within(result, grid.columns)
+  claim every row in result { begins_with_ink(row) }
   claim ink_of_rows(result) == ink(chars)
   claim if has_cells_for(grid, chars) { result.size <= grid.rows }
 

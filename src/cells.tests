@@ -53,6 +53,32 @@ test "rows fit, and only spaces are lost" (text: Text, columns: Columns) {
   }
 }
 
+// Words, marks that a row doesn't like to begin or end with, and spaces of both widths.
+const scraps: List<Text> = [
+  "Leave",
+  "a",
+  "運転見合せ",
+  "線",
+  "。",
+  "「",
+  "-",
+  "10",
+  " ",
+  "\u{3000}",
+]
+
+test "no row begins with a space, and no wrapped one ends with one" (
+  picks: List<u8>,
+  columns: NarrowColumns,
+) {
+  chars = picks.map(pick => scraps[Int(pick) % scraps.size]).join("").char_list()
+  for row in wrap(chars, columns).map(row => Text.from_chars(row)) {
+    expect not row.is_empty() and row == unicode.trim(row)
+  }
+
+  expect pack(chars, Grid { columns, rows: 1 }).all(row => not row[0].is_space())
+}
+
 // What may stand beside a number, including marks that a row doesn't like to begin or end with.
 const neighbours = "の線ー。「」）→Pa#/- ".char_list()
 

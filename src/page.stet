@@ -1,5 +1,5 @@
 // A page is what a display shows at one time.
-import ./cells { Grid, Row, all_within, first_page, fits, ink, ink_of_rows, width, wrap }
+import ./cells { Grid, Row, all_within, begins_with_ink, first_page, fits, ink, ink_of_rows, width, wrap }
 import ./wording { Language, Wording }
 
 pub type Kind = urgent | departures | no_departures | notice
@@ -16,6 +16,10 @@ pub spec fn Page.is_true_at(self, now: Moment) -> Bool {
 
 pub spec fn Page.ends_by(self, limit: Moment) -> Bool {
   @topic.ends_at is some(end) and end <= limit
+}
+
+pub spec fn Page.has_no_blank_row(self) -> Bool {
+  @rows.size > 0 and every row in @rows { begins_with_ink(row) }
 }
 
 pub spec fn urgent_among(pages: [Page]) -> [Page] {
@@ -61,6 +65,7 @@ pub fn paginate(grid: Grid, topic: Topic, rows: [Row]) -> List<Page> {
 // Uses the long wording if one page holds it. The short one runs on over as many as it needs.
 pub fn message_pages(grid: Grid, topic: Topic, wording: Wording) -> List<Page> {
   claim every page in result { page.topic == topic and fits(page.rows, grid) }
+  claim every page in result { page.has_no_blank_row() }
   claim ink_of_pages(result) == ink(wording.long.char_list())
     or ink_of_pages(result) == ink(wording.short.char_list())
 

@@ -14,3 +14,11 @@ test is_phrase {
 }
 
 expect is_phrase("駅".repeat(300)) and not is_phrase("駅".repeat(301))
+
+// The proofs that no page of a notice is blank know of these two.
+test "a wording has no spaces but the ASCII and the full-width one" {
+  for code in 0..0x11_0000 {
+    c = Char.of(u32(code)) else continue
+    if c.is_space() { expect is_phrase("a{c}a") == (c is ' ' | '\u{3000}') }
+  }
+}
