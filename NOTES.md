@@ -28,6 +28,7 @@
 13. A train that's out of reach never takes the place of a later one that passengers can catch.
 14. A display whose `walk_minutes` is 0 drops no train, and none of its pages expires early.
 15. A held train that's cancelled is listed as cancelled for as long as it's overdue and hasn't gone.
+16. No page is blank.
 
 ## Other rules
 - A cycle has urgent notices, then trains, then other notices. Newer notices come first, and each
@@ -81,6 +82,8 @@
   that can't hold one of its station's trains.
 - A notice uses its long wording if one page holds it. The short one takes as many pages as it needs.
 - A notice's rows never break inside a number or a time that one row can hold, in any numerals.
+- A row may break at an ASCII or a full-width space, in a destination as in a notice. The space is then
+  dropped, as is one at either end of a notice.
 - A notice for some platforms also appears on the station's concourse displays.
 - A page of trains stays up for 6 seconds, and a notice's for a second per 10 cells, and at least 5.
 - Without contact, an urgent page lasts for 30 minutes plus one cycle, or until its notice ends.

@@ -181,6 +181,8 @@ Proved for every input, from the stored rows to the cycle that's worked out for 
 - Every stored urgent notice that's in force for a display is in its cycle in both languages, with
   the whole of one wording in each. Urgent pages come first. Trains never change them, and nor does
   time until an urgent notice ends.
+- No page that a notice's wording is put on is blank, or has a blank row. That pages of trains aren't
+  blank is only tested.
 - Each page is sent with its own kind, language and rows, a fallback, and at least five seconds.
   It expires after three minutes, or 30 and a cycle if it's urgent, or sooner if its notice ends or
   one of its trains is due to come off the display. A page of trains never expires sooner unless some
@@ -198,7 +200,8 @@ Proved for every input, from the stored rows to the cycle that's worked out for 
 Where the proofs stop:
 - A held train, or a cancelled one that isn't overdue, is sure to be listed only if it has moved.
   Earlier ones can fill a display.
-- "Whole" leaves out spaces, which are dropped where a row breaks. Times are before the year 10000.
+- "Whole" leaves out spaces, ASCII or full-width, which are dropped where a row breaks. Times are
+  before the year 10000.
 - The proofs take the store's word for its tables and indexes, and say nothing of a call that panics
   or runs out of time or memory.
 - That stored trains fit stored displays is proved of each change, and old rows aren't looked at

@@ -79,6 +79,9 @@ pub fn Grid.holds(self, rows: [Row]) -> Bool {
   rows.size <= @rows and rows.all(row => width(row) <= @columns)
 }
 
+// A Japanese keyboard types the full-width one.
+fn is_space(c: Char) -> Bool { c is ' ' | '\u{3000}' }
+
 // Breaks text into rows, between words where it can. Only the spaces at a break are dropped.
 pub fn wrap(chars: [Char], columns: Columns) -> List<Row> {
   claim all_within(result, columns)
@@ -89,7 +92,7 @@ pub fn wrap(chars: [Char], columns: Columns) -> List<Row> {
   while start < chars.size {
     invariant ink_of_rows(rows) == ink(chars[..start])
 
-    if chars[start] == ' ' {
+    if is_space(chars[start]) {
       start += 1
       continue
     }
@@ -122,7 +125,7 @@ pub fn pack(chars: [Char], grid: Grid) -> List<Row> {
       rows.size * (grid.columns - 1) + 2 <= cells_in(chars[..start]) + char_width(chars[start])
     }
 
-    if chars[start] == ' ' {
+    if is_space(chars[start]) {
       start += 1
       continue
     }
@@ -183,9 +186,9 @@ fn is_good_break(chars: [Char], at: Size) -> Bool {
   require 0 < at <= chars.size
 
   last = chars[at - 1]
-  if last == ' ' { return false }
+  if is_space(last) { return false }
   next = chars.get(at) else return true
-  if next == ' ' or last == '-' { return true }
+  if is_space(next) or last == '-' { return true }
   if is_numeral(last) or is_inside_number(chars, at) { return false }
   if never_first.has(next) or never_last.has(last) { return false }
   last >= '\u{3000}' or next >= '\u{3000}'

@@ -43,13 +43,15 @@ test wrapped {
   "次の快速「あさま」", 10       => "次の快速|「あさま」"
 }
 
+fn without_spaces(text: Str) -> Text { text.replace(" ", "").replace("\u{3000}", "") }
+
 test "rows fit, and only spaces are lost" (text: Text, columns: Columns) {
   neat = wrap(text.char_list(), columns)
   packed = pack(text.char_list(), Grid { columns, rows: 1 })
   expect packed.size <= neat.size
   for rows in [neat, packed] {
     expect rows.all(row => not row.is_empty() and width(row) <= columns)
-    expect rows.map(row => Text.from_chars(row)).join("").replace(" ", "") == text.replace(" ", "")
+    expect without_spaces(rows.map(row => Text.from_chars(row)).join("")) == without_spaces(text)
   }
 }
 

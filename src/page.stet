@@ -1,5 +1,7 @@
 // A page is what a display shows at one time.
-import ./cells { Grid, Row, all_within, begins_with_ink, first_page, fits, ink, ink_of_rows, width, wrap }
+import ./cells {
+  Grid, Row, all_within, begins_with_ink, first_page, fits, ink, ink_of_rows, width, wrap,
+}
 import ./wording { Language, Wording }
 
 pub type Kind = urgent | departures | no_departures | notice

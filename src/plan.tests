@@ -100,6 +100,7 @@ test "the brief's promises hold on any display" (
 
   for page in pages {
     expect 1 <= page.rows.size <= rows and page.rows.all(row => plain_width(row) <= columns)
+    expect page.rows.any(row => row.any(c => not c.is_space()))
     if page.topic.ends_at is some(end) { expect at("18:00") < end }
   }
 
