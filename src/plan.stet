@@ -5,7 +5,9 @@ import ./departure { Departure }
 import ./display { Setup }
 import ./notice { Notice }
 import ./page { Page, Topic, ink_of_pages, message_pages, urgent_among, urgent_come_first }
-import ./relevance { is_meant_for, is_or_was_here, leaves_from_here, pick_trains, until_gone }
+import ./relevance {
+  is_awaited_in_vain, is_meant_for, is_or_was_here, leaves_from_here, pick_trains, until_gone,
+}
 import ./wording { Bilingual, Language, Wording }
 
 const no_departures = Bilingual {
@@ -80,6 +82,11 @@ pub fn plan(
     if train.has_moved() and train.is_upcoming(now) and is_or_was_here(setup, train) {
       announces(result, setup, until_gone(train))
     }
+  }
+
+  // Those who are waiting for a held train are told that it's cancelled.
+  claim every train in trains {
+    if is_awaited_in_vain(setup, train, now) { announces(result, setup, until_gone(train)) }
   }
 
   // Every other train that's picked appears too.
