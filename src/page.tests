@@ -56,3 +56,18 @@ test "a full-width space is dropped where a row breaks, and takes two cells with
   expect on_one_row(11, "Take\u{3000}a train") == "Take\u{3000}a / train"
   expect on_one_row(11, "Trains\u{3000}late") == "Trains / late"
 }
+
+test "a time stays on one row, in any numerals" {
+  time = each("10時30分", "１０時３０分", "十時三十分")
+  expect on_one_row(24, "高崎線の運転再開は{time}頃です") == "高崎線の運転再開は / {time}頃です"
+}
+
+test on_one_row {
+  24, "高崎線の運転再開予定10時半です"   => "高崎線の運転再開予定 / 10時半です"
+  24, "高崎線の遅れは最大1時間30分です"  => "高崎線の遅れは最大 / 1時間30分です"
+  24, "高崎線の運転再開は午後10時です"   => "高崎線の運転再開は / 午後10時です"
+  24, "高崎線の運転再開は午前零時です"   => "高崎線の運転再開は / 午前零時です"
+  24, "Trains resume at 10:30 pm"        => "Trains resume at / 10:30 pm"
+  24, "Trains will stop at 10 amid snow" => "Trains will stop at 10 / amid snow"
+  10, "午後10時30分"                     => "午後 / 10時30分"
+}
