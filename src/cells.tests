@@ -85,7 +85,7 @@ test "no row begins with a space, and no wrapped one ends with one" (
 const neighbours = "の線ー。「」）→Pa#/- ".char_list()
 
 const numeral_sets: List<Text> = [
-  "0123456789", "０１２３４５６７８９", "〇一二三四五六七八九十百千万",
+  "0123456789", "０１２３４５６７８９", "〇一二三四五六七八九十百千万零",
 ]
 
 fn picked_from(choices: [Char], picks: [u8]) -> Text {
@@ -107,6 +107,68 @@ test "a number that a row can hold is never split" (
         + picked_from(numerals.char_list(), [digits.2, digits.3])
       text = picked_from(neighbours, before) + number + picked_from(neighbours, after)
       expect wrapped(text, columns).contains(number)
+    }
+  }
+}
+
+// A text in parts, on rows of some width.
+data Sentence { parts: List<Text>, columns: Columns }
+
+// Expects no row to end inside the parts from `first` to `last`, if one row can hold them.
+fn Sentence.expect_whole(self, first: Int, last: Int) {
+  if width_of(@parts[first..last + 1].join("")) > @columns { return }
+
+  start = without_spaces(@parts[..first].join("")).char_count()
+  end = without_spaces(@parts[..last + 1].join("")).char_count()
+  var shown = 0
+  for row in wrap(@parts.join("").char_list(), @columns) {
+    shown += without_spaces(Text.from_chars(row)).char_count()
+    expect not (start < shown < end)
+  }
+}
+
+type Digits = List<u8> where 1 <= it.size <= 3
+type ModestColumns = Columns where it <= 26
+
+test "a time that a row can hold is never split, and nor is a shorter one within it" (
+  before: List<u8>,
+  digits: (Digits, Digits),
+  after: List<u8>,
+  columns: ModestColumns,
+) {
+  (lead, rest) = (picked_from(neighbours, before), "。" + picked_from(neighbours, after))
+  for numerals in numeral_sets {
+    h = picked_from(numerals.char_list(), digits.0)
+    m = picked_from(numerals.char_list(), digits.1)
+    forms: List<(Text, Text)> = [
+      ("{h}時", ""),
+      ("{h}時", "半"),
+      ("{h}時", "{m}分"),
+      ("{h}時間", ""),
+      ("{h}時間", "半"),
+      ("{h}時間", "{m}分"),
+      ("{h}:{m}", ""),
+      ("{h}：{m}", ""),
+    ]
+
+    for (hours, minutes) in forms {
+      for half in ["", "午前", "午後"] {
+        time = Sentence { parts: [lead, half, hours, minutes, rest], columns }
+        for (first, last) in [(1, 3), (2, 3), (1, 1), (2, 2), (3, 3)] {
+          time.expect_whole(first, last)
+        }
+
+        if width_of(hours + minutes) > columns { time.expect_whole(1, 2) }
+      }
+    }
+
+    for clock in [h, "{h}:{m}", "{h}.{m}", "{h}時{m}分"] {
+      for gap in ["", " ", "\u{3000}"] {
+        for half in ["am", "pm", "AM", "PM"] {
+          time = Sentence { parts: [lead, clock, gap, half, rest], columns }
+          for (first, last) in [(1, 3), (1, 1), (3, 3)] { time.expect_whole(first, last) }
+        }
+      }
     }
   }
 }
