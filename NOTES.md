@@ -29,6 +29,7 @@
 14. A display whose `walk_minutes` is 0 drops no train, and none of its pages expires early.
 15. A held train that's cancelled is listed as cancelled for as long as it's overdue and hasn't gone.
 16. No page is blank.
+17. A notice never breaks inside a time or a number that one row can hold. README.md has the forms.
 
 ## Other rules
 - A cycle has urgent notices, then trains, then other notices. Newer notices come first, and each
@@ -81,7 +82,6 @@
   it must be. A train is refused if any display at its station can't hold it, and so is a display
   that can't hold one of its station's trains.
 - A notice uses its long wording if one page holds it. The short one takes as many pages as it needs.
-- A notice's rows never break inside a number or a time that one row can hold, in any numerals.
 - A row may break at an ASCII or a full-width space, in a destination as in a notice. The space is then
   dropped, as is one at either end of a notice.
 - A notice for some platforms also appears on the station's concourse displays.

@@ -113,6 +113,21 @@ it, however many others are cancelled.
 Undoing either of the first two holds an overdue train again. `"held": true` gets 409 `cannot_hold`
 if the train would also be cancelled or departed.
 
+## Where a notice's rows break
+A row breaks at a space, ASCII or full-width, which is then dropped. It may also break after a
+hyphen, or between Japanese characters. These forms stay on one row if one can hold them, in ASCII,
+full-width or kanji numerals (〇, 零, 一 to 十, 百, 千 and 万):
+
+| Form | Such as |
+|-|-|
+| Numerals, with any `:` `.` or `,` between them, of either width | `1,000` `10:30` |
+| Hours, minutes, or both | `10時` `30分` `10時30分` `10時半` `1時間30分` |
+| A time with `午前` or `午後` straight before it | `午後10時` `午前9:15` |
+| A time with the word `am` or `pm` after it, in ASCII letters of either case | `10:30 pm` `9AM` |
+
+One that's wider than a row breaks between its parts, and hours stay with their minutes if they can,
+so ten cells take `午後` and then `10時30分`. Other forms, such as dates in kanji or `p.m.`, may break.
+
 ## What a display does
 A poll's reply has a `version`, an `urgent_version`, `issued_at`, `next_poll_at`, `cycle_seconds`,
 `lost_contact`, and `pages` such as this:
@@ -218,7 +233,8 @@ Only tested:
 - That a display that gets its replies is current by its second poll after a change or a restart.
 - That a PATCH changes all four of a text's wordings or none, with every subset of them.
 - That the trains which are listed are the first to leave, that each is listed once, their order, the
-  choice of held ones and of other cancelled ones, the choice of wordings, and where rows break.
+  choice of held ones and of other cancelled ones, the choice of wordings, and where rows break, so
+  that numbers and times stay whole.
 - That a page doesn't expire early for a train on another page.
 - That a display whose `walk_minutes` is 0 is sent in every other way what it was before there were
   walks. src/ticket_gates.tests follows one morning with walks, and the model has them too.

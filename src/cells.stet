@@ -1,4 +1,5 @@
 // Measures text in a display's cells, and wraps it into rows.
+import ./numbers { is_inside_number, is_numeral, ties_in }
 
 // The narrowest display has room for a train's time, and for the shortest fallback.
 pub type Columns = Int where 10 <= it <= 200
@@ -80,7 +81,7 @@ pub fn Grid.holds(self, rows: [Row]) -> Bool {
 }
 
 // A Japanese keyboard types the full-width one.
-fn is_space(c: Char) -> Bool { c is ' ' | '\u{3000}' }
+pub fn is_space(c: Char) -> Bool { c is ' ' | '\u{3000}' }
 
 // Breaks text into rows, between words where it can. Only the spaces at a break are dropped.
 pub fn wrap(chars: [Char], columns: Columns) -> List<Row> {
@@ -88,6 +89,7 @@ pub fn wrap(chars: [Char], columns: Columns) -> List<Row> {
   claim every row in result { begins_with_ink(row) }
   claim ink_of_rows(result) == ink(chars)
 
+  is_tied = tied_places(chars, columns)
   var rows = List<Row>(), start = 0
   while start < chars.size {
     invariant ink_of_rows(rows) == ink(chars[..start])
@@ -97,7 +99,7 @@ pub fn wrap(chars: [Char], columns: Columns) -> List<Row> {
       continue
     }
 
-    end = row_end(chars, start, columns)
+    end = row_end(chars, is_tied, start, columns)
     rows.push(copy chars[start..end])
     start = end
   }
@@ -157,19 +159,39 @@ fn full_row_end(chars: [Char], start: Size, columns: Columns) -> Size {
   end
 }
 
+// Says of each place that a row could end, from 0 to `chars.size`, whether it's inside a number or
+// a time that's kept on one row. No run of tied characters is wider than a row.
+fn tied_places(chars: [Char], columns: Columns) -> List<Bool> {
+  var is_tied = List.filled(chars.size + 1, false)
+  for tie in ties_in(chars) {
+    var start = tie.start, end = tie.end
+    while is_tied[start] { start -= 1 }
+    while is_tied[end] { end += 1 }
+    if width(chars[start..end]) > columns { continue }
+    for at in start + 1..end { is_tied[at] = true }
+  }
+
+  is_tied
+}
+
 // Returns where the row that begins at `start` ends. That's the last good break that fits. A word
-// that's wider than the row is split as late as it can be, though not inside a number.
-fn row_end(chars: [Char], start: Size, columns: Columns) -> Size {
+// that's wider than the row is split as late as it can be, and inside a number only if that's wider
+// too.
+fn row_end(chars: [Char], is_tied: [Bool], start: Size, columns: Columns) -> Size {
   require start < chars.size
   claim start < result <= chars.size and cells_in(chars[start..result]) <= columns
 
   full = full_row_end(chars, start, columns)
   for end in reverse start + 1..full + 1 {
-    if is_good_break(chars, end) { return end }
+    if not is_tied[end] and is_good_break(chars, end) { return end }
   }
 
   for end in reverse start + 1..full + 1 {
-    if not is_inside_number(chars, end) { return end }
+    if not is_tied[end] and not is_inside_number(chars, end) { return end }
+  }
+
+  for end in reverse start + 1..full + 1 {
+    if not is_tied[end] { return end }
   }
 
   full
@@ -193,24 +215,3 @@ fn is_good_break(chars: [Char], at: Size) -> Bool {
   if never_first.has(next) or never_last.has(last) { return false }
   last >= '\u{3000}' or next >= '\u{3000}'
 }
-
-const kanji_numerals = "〇一二三四五六七八九十百千万".char_list()
-const separators = ":.,：．，".char_list()
-
-fn is_numeral(c: Char) -> Bool { c is '0'..='9' | '０'..='９' or kanji_numerals.has(c) }
-
-// The rest of a number, at the top of the next page, would read as another platform or time.
-fn is_inside_number(chars: [Char], at: Size) -> Bool {
-  is_in_number(chars, at - 1) and is_in_number(chars, at)
-}
-
-// Whether the character at `at` is a numeral, or separates two, as in 10:30.
-fn is_in_number(chars: [Char], at: Int) -> Bool {
-  if chars.get(at) is some(c) and separators.has(c) {
-    has_numeral(chars, at - 1) and has_numeral(chars, at + 1)
-  } else {
-    has_numeral(chars, at)
-  }
-}
-
-fn has_numeral(chars: [Char], at: Int) -> Bool { chars.get(at) is some(c) and is_numeral(c) }

@@ -69,5 +69,8 @@ test on_one_row {
   24, "高崎線の運転再開は午前零時です"   => "高崎線の運転再開は / 午前零時です"
   24, "Trains resume at 10:30 pm"        => "Trains resume at / 10:30 pm"
   24, "Trains will stop at 10 amid snow" => "Trains will stop at 10 / amid snow"
+  24, "高崎線の快速は本日午後3本運休"    => "高崎線の快速は本日午後 / 3本運休"
+  10, "再開午後１０時３０分"             => "再開 / 午後１０時 / ３０分"
+  14, "１０：３０：４５"                 => "１０：３０： / ４５"
   10, "午後10時30分"                     => "午後 / 10時30分"
 }
