@@ -74,3 +74,17 @@ test on_one_row {
   14, "１０：３０：４５"                 => "１０：３０： / ４５"
   10, "午後10時30分"                     => "午後 / 10時30分"
 }
+
+test "a sign is part of the number after it, and joins that to any before it" {
+  expect on_one_row(24, "For help call 050-2016-1600") == "For help call / 050-2016-1600"
+  expect on_one_row(20, "Points frozen at -12C") == "Points frozen at / -12C"
+  expect on_one_row(20, "ホームの気温は現在－１２度です") == "ホームの気温は現在 / －１２度です"
+}
+
+test "a hyphen may end a row between letters, or in a number that's too wide for one" {
+  expect on_one_row(24, "Please use the Keihin-Tohoku Line")
+    == "Please use the Keihin- / Tohoku Line"
+  expect on_one_row(10, "10:00-10:30") == "10:00- / 10:30"
+  expect on_one_row(10, "050-2016-1600") == "050-2016- / 1600"
+  expect on_one_row(12, "10:00-10:30 pm") == "10:00- / 10:30 pm"
+}
