@@ -172,3 +172,31 @@ test "a time that a row can hold is never split, and nor is a shorter one within
     }
   }
 }
+
+type Groups = List<Digits> where 1 <= it.size <= 4
+
+test "a number with signs that a row can hold is never split, and nor is any of its groups" (
+  before: List<u8>,
+  groups: Groups,
+  after: List<u8>,
+  columns: ModestColumns,
+) {
+  for numerals in numeral_sets {
+    for sign in ["-", "－", "−"] {
+      for (minus, decimals) in [("", ""), (sign, ""), ("", ".5"), (sign, ".5")] {
+        var parts: List<Text> = [picked_from(neighbours, before)]
+        for at, group in groups {
+          parts.push(if at == 0 { minus } else { sign })
+          parts.push(picked_from(numerals.char_list(), group) + decimals)
+        }
+
+        // A hyphen that's drawn just before the number would be its sign.
+        if parts[0].ends_with("-") { parts[0] += " " }
+        number = Sentence { parts: parts + [picked_from(neighbours, after)], columns }
+        number.expect_whole(1, parts.size - 1)
+        number.expect_whole(1, 2)
+        for at in 2..parts.size by 2 { number.expect_whole(at, at) }
+      }
+    }
+  }
+}
