@@ -82,6 +82,8 @@
   it must be. A train is refused if any display at its station can't hold it, and so is a display
   that can't hold one of its station's trains.
 - A notice uses its long wording if one page holds it. The short one takes as many pages as it needs.
+- Where a time and a number overlap, and a row can hold either but not both, the time stays whole. So
+  twelve cells take `10:00-` and then `10:30 pm`.
 - A row may break at an ASCII or a full-width space, in a destination as in a notice. The space is then
   dropped, as is one at either end of a notice.
 - A notice for some platforms also appears on the station's concourse displays.

@@ -121,12 +121,14 @@ full-width or kanji numerals (〇, 零, 一 to 十, 百, 千 and 万):
 | Form | Such as |
 |-|-|
 | Numerals, with any `:` `.` or `,` between them, of either width | `1,000` `10:30` |
+| A number with `-`, `－` or `−` straight before it, and any number straight before that | `-12` `050-2016-1600` |
 | Hours, minutes, or both | `10時` `30分` `10時30分` `10時半` `1時間30分` |
 | A time with `午前` or `午後` straight before it | `午後10時` `午前9:15` |
 | A time with the word `am` or `pm` after it, in ASCII letters of either case | `10:30 pm` `9AM` |
 
 One that's wider than a row breaks between its parts, and hours stay with their minutes if they can,
-so ten cells take `午後` and then `10時30分`. Other forms, such as dates in kanji or `p.m.`, may break.
+so ten cells take `午後` and then `10時30分`, or `050-2016-` and then `1600`. Other forms, such as dates
+in kanji or `p.m.`, may break.
 
 ## What a display does
 A poll's reply has a `version`, an `urgent_version`, `issued_at`, `next_poll_at`, `cycle_seconds`,

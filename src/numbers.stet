@@ -17,7 +17,15 @@ pub fn ties_in(chars: [Char]) -> List<Tie> {
 
     start = at
     at = tie_time(edit ties, chars, start)
+    while is_numeral(chars[at - 1]) and has_sign(chars, at) {
+      at = tie_time(edit ties, chars, at + 1)
+    }
+
     if is_time(chars[start..at]) { tie_half_of_day_before(edit ties, chars, start) }
+    if has_sign(chars, start - 1) { ties.push(Tie { start: start - 1, end: start + 1 }) }
+
+    // Signs that join numbers come last, so that a range breaks there and not inside either end.
+    ties.push(Tie { start, end: at })
   }
 
   ties
@@ -110,6 +118,11 @@ fn is_in_number(chars: [Char], at: Int) -> Bool {
   } else {
     has_numeral(chars, at)
   }
+}
+
+// Whether there's a hyphen or a minus sign at `at`, straight before a numeral.
+fn has_sign(chars: [Char], at: Int) -> Bool {
+  chars.get(at) is some('-' | '－' | '−') and has_numeral(chars, at + 1)
 }
 
 fn has_numeral(chars: [Char], at: Int) -> Bool { chars.get(at) is some(c) and is_numeral(c) }
