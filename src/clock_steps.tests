@@ -1,5 +1,7 @@
 // What staff are told of a display when the service's clock is set.
-import server/scenarios { move_clock, wait }
+import json
+import server/scenarios { kill, move_clock, start, wait }
+import ./cycle { Cycle }
 import ./samples { at, train }
 import ./scenes { enter, install, poll, staff, wait_until, with_ueno }
 
@@ -23,6 +25,89 @@ test "a silent display stays out of contact when the clock is set back" {
     }
 
     _ = poll(display, poll(display, held))
+    expect status() == "current"
+  })
+}
+
+table Span | length: Duration {
+  brief    | 25s
+  medium   | 50s
+  long     | 200s
+}
+
+// `pass_unseen` lets time pass, and then sets the clock back by as much.
+type Step =
+  | poll
+  | lose_reply
+  | pass(Span)
+  | pass_unseen(Span)
+  | set_back(Span)
+  | set_forward(Span)
+  | restart
+
+type Steps = List<Step> where it.size <= 12
+
+// What has really happened, by a clock that nobody sets. `held` is the display's last reply.
+data Truth {
+  held: Cycle,
+  received_at: MonotonicTime,
+  polled_at: MonotonicTime,
+  started_at: MonotonicTime,
+}
+
+fn Truth.expect_told(self) {
+  clock = json.decode<Cycle>(staff().get("/stations/ueno/displays/one/cycle").body).issued_at
+  now = Clock.monotonic()
+  told = status()
+  if now - @polled_at > 1m { expect told != "current" }
+  if now - max(@polled_at, @started_at) > 1m { expect told is "out_of_contact" | "superseded" }
+  if told != "current" { return }
+
+  // No page has expired by the service's clock, or by the display's count from its last reply. The
+  // service can't tell how old a reply from before it started really is.
+  expect @held.pages.all(page => clock < page.expires_at)
+  if @started_at < @received_at {
+    expect @held.pages.all(page => @held.issued_at + (now - @received_at) < page.expires_at)
+  }
+}
+
+test "however the clock is set, a current display has polled lately and its pages haven't expired" (
+  has_a_train: Bool,
+  steps: Steps,
+) {
+  set_time_limit(2m)
+  with_ueno(() => {
+    started_at = Clock.monotonic()
+    display = install("one", ["1"])
+    if has_a_train { _ = enter(train("18:00", "1")) }
+    held = poll(display, poll(display))
+    now = Clock.monotonic()
+    var truth = Truth { held, received_at: now, polled_at: now, started_at }
+    for step in steps {
+      match step {
+        :poll | :lose_reply => {
+          reply = poll(display, truth.held)
+          truth.polled_at = Clock.monotonic()
+          if step is :poll { (truth.held, truth.received_at) = (reply, truth.polled_at) }
+        }
+        :pass(span) => wait(span.length)
+        :pass_unseen(span) => {
+          wait(span.length)
+          move_clock(-span.length)
+        }
+        :set_back(span) => move_clock(-span.length)
+        :set_forward(span) => move_clock(span.length)
+        :restart => {
+          kill()
+          start([])
+          truth.started_at = Clock.monotonic()
+        }
+      }
+
+      truth.expect_told()
+    }
+
+    _ = poll(display, poll(display, truth.held))
     expect status() == "current"
   })
 }
