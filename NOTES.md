@@ -30,6 +30,7 @@
 15. A held train that's cancelled is listed as cancelled for as long as it's overdue and hasn't gone.
 16. No page is blank.
 17. A notice never breaks inside a time or a number that one row can hold. README.md has the forms.
+18. A display that has really been silent for over a minute is never current, whatever the clock reads.
 
 ## Other rules
 - A cycle has urgent notices, then trains, then other notices. Newer notices come first, and each

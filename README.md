@@ -68,7 +68,9 @@ write safely, send an `Idempotency-Key` header.
 A display's status is the first of these that applies:
 - `superseded`: what it last said it was showing, or was last sent, isn't what it should show now.
 - `out_of_contact`: it hasn't polled for a minute, or its latest poll's `last_reply_at` is over a
-  minute before that poll, or is after it.
+  minute before that poll, or is after it. Those minutes are time that has really passed, so setting
+  the clock back doesn't undo them. It's also this if the clock is set while it has a page that has
+  then expired, by that clock or by its own count from its last reply.
 - `unconfirmed`: it hasn't polled since the service started, or its latest poll had no `showing` or
   no `last_reply_at`.
 - `current`.
@@ -159,6 +161,9 @@ A poll's reply has a `version`, an `urgent_version`, `issued_at`, `next_poll_at`
   destination can be up for one page before "Delayed" is, as with any delay.
 - If the service's clock is set back, a train that dropped off just before its platform was suspended
   comes back unheld. Suspending the platform again holds it.
+- Only the clock can say how long the service was stopped. If it's set back around a restart, a dead
+  display may be `unconfirmed` for the first minute, and one that polls but has had no reply since
+  before the restart may be wrongly `current` for up to two.
 - A display with a walk also looks at the trains beyond its three hours. With a week's 10,000 trains
   entered, its cycle takes two or three times as long to plan, about 35 ms at a concourse.
 
@@ -208,11 +213,13 @@ Proved for every input, from the stored rows to the cycle that's worked out for 
   the same `urgent_version` just if their urgent pages and that size are. Pages are the same if they
   have the same rows, kind and language, and their notice or trains are due to come off at the same
   time. This takes as given that SHA-256's first 128 bits don't collide.
-- A display is reported as current only if it has polled since the service started, within a minute
-  of now, and both reported and was sent the version that a poll would get now. If it was sent
-  another, it's reported as superseded.
+- A display is reported as current only if it has polled since the service started, has been silent
+  for at most a minute, and both reported and was sent the version that a poll would get now. If it
+  was sent another, it's reported as superseded. Measuring the time that has really passed since a
+  poll or a reply is only tested.
 - A current display's `last_reply_at` is at most a minute before that poll, and not after it. So if
-  it has the reply that it says it has, none of its pages has expired.
+  it has the reply that it says it has, none of its pages has expired, by the clock or by the time
+  that has passed.
 
 Where the proofs stop:
 - A held train, or a cancelled one that isn't overdue, is sure to be listed only if it has moved.
@@ -233,6 +240,8 @@ Only tested:
   and on disk. src/railway.tests compares them with a plain model on generated days, with lost
   replies, a full disk and power cuts. Other tests have a display's polls overlap on a failing disk.
 - That a display that gets its replies is current by its second poll after a change or a restart.
+- What staff are told when the clock is set. src/clock_steps.tests sets it both ways on generated
+  days, with lost replies and restarts.
 - That a PATCH changes all four of a text's wordings or none, with every subset of them.
 - That the trains which are listed are the first to leave, that each is listed once, their order, the
   choice of held ones and of other cancelled ones, the choice of wordings, and where rows break, so

@@ -1,6 +1,6 @@
 // What staff are told of a display when the service's clock is set.
 import json
-import server/scenarios { kill, move_clock, start, wait }
+import server/scenarios { TestClient, kill, move_clock, start, wait }
 import ./cycle { Cycle }
 import ./samples { at, train }
 import ./scenes { enter, install, poll, staff, wait_until, with_ueno }
@@ -26,6 +26,65 @@ test "a silent display stays out of contact when the clock is set back" {
 
     _ = poll(display, poll(display, held))
     expect status() == "current"
+  })
+}
+
+// Runs a scene from when a display has just become current, and gives it the display's last reply.
+fn with_current_display(scene: fn(TestClient, Cycle)) {
+  with_ueno(() => {
+    display = install("one", ["1"])
+    _ = enter(train("18:40", "1"))
+    scene(display, poll(display, poll(display)))
+  })
+}
+
+test "the minute of silence is a real one, whichever way the clock is set" {
+  with_current_display((_, _) => {
+    move_clock(each(-10m, -30s, 90s))
+    wait(59s)
+    expect status() == "current"
+    wait(2s)
+    expect status() == "out_of_contact"
+  })
+}
+
+test "a display isn't current once the clock is set past its pages' expiry" {
+  with_current_display((_, _) => {
+    move_clock(3m)
+    expect status() == "out_of_contact"
+  })
+}
+
+test "setting the clock back doesn't bring back a page that the display has let expire" {
+  with_current_display((display, held) => {
+    wait_until(at("18:40") + 50s)
+    _ = poll(display, poll(display, held))
+    move_clock(-10m)
+    expect status() == "current"
+    wait(10s)
+    expect status() == "out_of_contact"
+  })
+}
+
+test "setting the clock back doesn't make an old reply pass for a new one" {
+  with_current_display((display, held) => {
+    wait(5m)
+    move_clock(-5m)
+    for _ in 0..3 {
+      _ = poll(display, held)
+      expect status() == "out_of_contact"
+      wait(5s)
+    }
+  })
+}
+
+test "a display that's silent for a minute after a restart is out of contact, whatever the clock reads" {
+  with_current_display((_, _) => {
+    kill()
+    start([])
+    wait(61s)
+    move_clock(-61s)
+    expect status() == "out_of_contact"
   })
 }
 

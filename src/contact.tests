@@ -7,7 +7,8 @@ fn status_after(silence: Duration, reply_age: Duration?, showing: Version? = wan
   polled_at = at("18:00")
   last_reply_at: Time? = if reply_age is some(age) { polled_at - age } else { none }
   latest = Contact { polled_at, showing, sent: wanted, last_reply_at }
-  status(latest, is_since_start: true, wanted, polled_at + silence)
+  elapsed = Elapsed { since_poll: silence, since_reply: silence + (reply_age else 0s) }
+  status(latest, is_since_start: true, elapsed, wanted, ends_at: none, polled_at + silence)
 }
 
 test "a display's last reply may be from no time to exactly a minute before its poll" {

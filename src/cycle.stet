@@ -9,7 +9,7 @@ pub const poll_interval = 15s
 
 // How long a page may be shown without word from the service. A warning lasts longer, since
 // whatever it warns of may be what cut the line.
-const ordinary_lease = 3m
+pub const ordinary_lease = 3m
 const urgent_lease = 30m
 
 pub data TimedPage is Json {

@@ -38,7 +38,7 @@ fn main() {
 
   // Check the settings first, since opening the data may upgrade it, and that can't be undone.
   http_config.validate(host)
-  with saved_state.Store = database.open(store_options), Heard = heard.Polls() {
+  with saved_state.Store = database.open(store_options), Heard = heard.Polls(Clock.monotonic()) {
     cores.each(config.core_count(port), _ => {
       http.serve(
         host,

@@ -5,7 +5,7 @@ import json { Json }
 import server/http { Request }
 import server/verbs { Verbs }
 import /src/access { Staff }
-import /src/contact { Contact, Status }
+import /src/contact { Contact, Elapsed, Status }
 import /src/cycle { Cycle, delivers }
 import /src/display { Setup }
 import /src/heard { Heard }
@@ -41,7 +41,7 @@ data Report {
 Report is Json { writes_null = true }
 
 fn list(_: Staff, request: Request, search: Search) -> Listing<Report> {
-  (polls, now) = (Heard.all(), Clock.now())
+  (polls, steady_now, now) = (Heard.all(), Clock.monotonic(), Clock.now())
   database.read(request, state => {
     var rows = state.displays.all()
     if search.station is some(station) {
@@ -51,33 +51,45 @@ fn list(_: Staff, request: Request, search: Search) -> Listing<Report> {
     }
 
     Listing.of(rows.page(search.from, search.limit, (key, display) => {
-      report = report_on(state, key, display.setup, polls.latest(key), now)
+      elapsed = polls.elapsed(key, steady_now)
+      report = report_on(state, key, display.setup, polls.latest(key), elapsed, now)
       if search.status is none or search.status == report.status { report } else { none }
     }))
   })
 }
 
 // `recent` is the display's latest poll, if it has polled since the service started.
-fn report_on(state: State, key: Key, setup: Setup, recent: Contact?, now: Moment) -> Report {
+fn report_on(
+  state: State,
+  key: Key,
+  setup: Setup,
+  recent: Contact?,
+  elapsed: Elapsed,
+  now: Moment,
+) -> Report {
   spec latest_poll = recent else state.contacts.row(key)
 
   // Current means that the display lately said it had, and was sent, what a poll would get now. A
   // poll that's known only from the disk is never enough.
   claim if result.status is :current and state.displays.row(key)?.setup == setup {
     recent is some(latest)
-      and latest.polled_at - 1m <= now <= latest.polled_at + 1m
+      and elapsed.since_poll <= 1m
       and latest.last_reply_at is some(replied_at)
       and replied_at <= latest.polled_at <= replied_at + 1m
+      and elapsed.since_reply <= elapsed.since_poll + 1m
       and latest.showing == latest.sent
       and latest.sent == state.cycle_for(key, latest.showing, now).version
   }
 
-  // If it's current, no page has expired in the reply that it said it had.
+  // If it's current, no page has expired in the reply that it said it had, either by the clock or
+  // by the time that has really passed since.
   claim every held: Cycle {
     if result.status is :current
         and latest_poll?.last_reply_at == held.issued_at
         and delivers(held, state.pages_for(key.0, setup, now), setup.grid(), held.issued_at) {
-      every page in held.pages { now < page.expires_at }
+      every page in held.pages {
+        now < page.expires_at and held.issued_at + elapsed.since_reply < page.expires_at
+      }
     }
   }
 
@@ -87,14 +99,22 @@ fn report_on(state: State, key: Key, setup: Setup, recent: Contact?, now: Moment
   }
 
   (station, id) = key
-  should_show =
-    Content { grid: setup.grid(), pages: state.pages_for(station, setup, now) }.version()
+  pages = state.pages_for(station, setup, now)
+  ends_at = pages.filter_map(page => page.topic.ends_at).min()
+  should_show = Content { grid: setup.grid(), pages }.version()
   latest = recent else state.contacts.get(key)
   Report {
     station,
     id,
     setup: format.Flat(setup),
-    status: contact.status(latest, is_since_start: recent is not none, should_show, now),
+    status: contact.status(
+      latest,
+      is_since_start: recent is not none,
+      elapsed,
+      should_show,
+      ends_at,
+      now,
+    ),
     showing: latest?.showing,
     should_show,
     last_poll_at: latest?.polled_at,

@@ -18,7 +18,7 @@ data Poll is Json { showing: Version? = none, last_reply_at: Time? = none }
 
 fn poll(caller: SignedIn<Text>, request: Request, asked: Poll) -> Response {
   key = access.display_key(caller.id) else panic("only displays reach this route")
-  (turn, now) = (Heard.begin(key), Clock.now())
+  (turn, now, began_at) = (Heard.begin(key), Clock.now(), Clock.monotonic())
   issued = database.read(request, state => state.cycle_for(key, asked.showing, now))
   latest = Contact {
     polled_at: now,
@@ -36,6 +36,6 @@ fn poll(caller: SignedIn<Text>, request: Request, asked: Poll) -> Response {
     Log.line("couldn't save a poll: {e}")
   }
 
-  Heard.finish(key, turn, latest)
+  Heard.finish(key, turn, latest, began_at)
   http.json_of(200, issued)
 }
