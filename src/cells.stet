@@ -1,5 +1,5 @@
 // Measures text in a display's cells, and wraps it into rows.
-import ./numbers { is_inside_number, is_numeral, ties_in }
+import ./numbers { Ties, is_inside_number, is_numeral }
 
 // The narrowest display has room for a train's time, and for the shortest fallback.
 pub type Columns = Int where 10 <= it <= 200
@@ -89,7 +89,7 @@ pub fn wrap(chars: [Char], columns: Columns) -> List<Row> {
   claim every row in result { begins_with_ink(row) }
   claim ink_of_rows(result) == ink(chars)
 
-  is_tied = tied_places(chars, columns)
+  ties = Ties(chars, columns)
   var rows = List<Row>(), start = 0
   while start < chars.size {
     invariant ink_of_rows(rows) == ink(chars[..start])
@@ -99,7 +99,7 @@ pub fn wrap(chars: [Char], columns: Columns) -> List<Row> {
       continue
     }
 
-    end = row_end(chars, is_tied, start, columns)
+    end = row_end(chars, ties, start, columns)
     rows.push(copy chars[start..end])
     start = end
   }
@@ -159,39 +159,24 @@ fn full_row_end(chars: [Char], start: Size, columns: Columns) -> Size {
   end
 }
 
-// Says of each place that a row could end, from 0 to `chars.size`, whether it's inside a number or
-// a time that's kept on one row. No run of tied characters is wider than a row.
-fn tied_places(chars: [Char], columns: Columns) -> List<Bool> {
-  var is_tied = List.filled(chars.size + 1, false)
-  for tie in ties_in(chars) {
-    var start = tie.start, end = tie.end
-    while is_tied[start] { start -= 1 }
-    while is_tied[end] { end += 1 }
-    if width(chars[start..end]) > columns { continue }
-    for at in start + 1..end { is_tied[at] = true }
-  }
-
-  is_tied
-}
-
 // Returns where the row that begins at `start` ends. That's the last good break that fits. A word
 // that's wider than the row is split as late as it can be, and inside a number only if that's wider
 // too.
-fn row_end(chars: [Char], is_tied: [Bool], start: Size, columns: Columns) -> Size {
+fn row_end(chars: [Char], ties: Ties, start: Size, columns: Columns) -> Size {
   require start < chars.size
   claim start < result <= chars.size and cells_in(chars[start..result]) <= columns
 
   full = full_row_end(chars, start, columns)
   for end in reverse start + 1..full + 1 {
-    if not is_tied[end] and is_good_break(chars, end) { return end }
+    if ties.may_break(end) and is_good_break(chars, end) { return end }
   }
 
   for end in reverse start + 1..full + 1 {
-    if not is_tied[end] and not is_inside_number(chars, end) { return end }
+    if ties.may_break(end) and not is_inside_number(chars, end) { return end }
   }
 
   for end in reverse start + 1..full + 1 {
-    if not is_tied[end] { return end }
+    if ties.may_break(end) { return end }
   }
 
   full
