@@ -1,11 +1,10 @@
 # Notes
 
 ## Open questions
-- **Is a moved train still listed once it's out of reach?** Here it is, since a platform change has to
-  appear on both platforms (rule 3). It gives up its place among the next running trains, so it hides
-  none, and its page doesn't expire early on its account.
-- **Is a train dropped if the only later one is out of reach too?** Here it is, since the ticket asks
-  only for a running train that leaves later. So just the very last is worth the run.
+- **Should a display be current on its first poll after a restart?** Here it is, as it always was. But
+  only the clock can then say how old its last reply is. If that was set back meanwhile and its replies
+  are lost, it can be wrongly current for up to two minutes (rule 6). Waiting for its second poll would
+  close that gap.
 
 ## What must always hold
 1. No row is wider than its display, and no page is taller.
@@ -45,6 +44,9 @@
 - A running train is out of reach of a display from its `walk_minutes` before it's overdue. It's then
   dropped from that display's next running trains, if one on the display's own platforms and within
   its three hours leaves later. Last trains that leave together all stay.
+- That later train may be out of reach too, so just the very last is worth the run.
+- A moved train is still listed once it's out of reach. It gives up its place among the next running
+  trains, and its page doesn't expire early on its account.
 - Cancelled and held trains are never dropped, and don't count as leaving later. A dropped train hasn't
   gone, and comes back if it's delayed enough or becomes the last.
 - A page expires by the time that one of its trains is due to be dropped. For a last train, that's once

@@ -69,11 +69,13 @@ A display's status is the first of these that applies:
 - `superseded`: what it last said it was showing, or was last sent, isn't what it should show now.
 - `out_of_contact`: it hasn't polled for a minute, or its latest poll's `last_reply_at` is over a
   minute before that poll, or is after it. Those minutes are time that has really passed, so setting
-  the clock back doesn't undo them. It's also this if the clock is set while it has a page that has
-  then expired, by that clock or by its own count from its last reply.
+  the clock back doesn't undo them. After the clock is set either way, it's also out of contact once
+  one of its pages has expired, by that clock or by its own count from its last reply.
 - `unconfirmed`: it hasn't polled since the service started, or its latest poll had no `showing` or
   no `last_reply_at`.
 - `current`.
+
+A display that has never polled stays `unconfirmed`, however long ago it was set up.
 
 A restart forgets the polls that a failing disk couldn't save. After such a restart, a display with
 superseded pages may be listed only as `unconfirmed` or `out_of_contact`.
@@ -152,6 +154,8 @@ A poll's reply has a `version`, an `urgent_version`, `issued_at`, `next_poll_at`
    page's `expires_at` show its `fallback` in its place.
 
 ## Limits
+- A train that's dated last year, as is easily done in January, is accepted and then deleted, like any
+  that went over a day ago.
 - Without contact, a held train's page lasts the usual three minutes, even if the train leaves
   meanwhile. Nor can such a display learn that another train has `departed` early.
 - A poll that a display gave up on may reach the service after its next one, and is then taken as its
@@ -244,8 +248,8 @@ Only tested:
   days, with lost replies and restarts.
 - That a PATCH changes all four of a text's wordings or none, with every subset of them.
 - That the trains which are listed are the first to leave, that each is listed once, their order, the
-  choice of held ones and of other cancelled ones, the choice of wordings, and where rows break, so
-  that numbers and times stay whole.
+  choice of held ones and of other cancelled ones, the choice of wordings, and where rows break. So
+  it's only tested that numbers and times stay whole.
 - That a page doesn't expire early for a train on another page.
 - That a display whose `walk_minutes` is 0 is sent in every other way what it was before there were
   walks. src/ticket_gates.tests follows one morning with walks, and the model has them too.

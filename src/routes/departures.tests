@@ -22,6 +22,16 @@ test "departures are listed by time, amended and deleted" {
   })
 }
 
+test "a train that's dated last year is accepted and then deleted" {
+  with_ueno(() => {
+    var mistyped = train("18:30", "1")
+    mistyped.details.time -= 24h * 365
+    _ = enter(mistyped)
+    wait(5s)
+    expect staff().get(departures).int_at("items.size") == 0
+  })
+}
+
 test "a bad amendment changes nothing" {
   with_ueno(() => {
     path = enter(train("18:05", "1"))

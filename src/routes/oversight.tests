@@ -23,6 +23,8 @@ test "a display is current only once it has confirmed what it was sent" {
   with_ueno(() => {
     display = install("one", ["1"])
     expect first_status() == "unconfirmed"
+    wait(2 * minute)
+    expect first_status() == "unconfirmed"
     first = poll(display)
     expect first_status() == "unconfirmed"
     _ = poll(display, first)
