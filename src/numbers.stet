@@ -126,10 +126,13 @@ fn number_end(chars: [Char], start: Size) -> Size {
   end
 }
 
-const kanji_numerals = "〇零一二三四五六七八九十百千万".char_list()
 const separators = ":.,：．，".char_list()
 
-pub fn is_numeral(c: Char) -> Bool { c is '0'..='9' | '０'..='９' or kanji_numerals.has(c) }
+pub fn is_numeral(c: Char) -> Bool {
+  c is '0'..='9' | '０'..='９'
+    or c is '一' | '二' | '三' | '四' | '五' | '六' | '七' | '八' | '九'
+    or c is '〇' | '零' | '十' | '百' | '千' | '万'
+}
 
 // Whether the characters on both sides of `at` are in one number.
 pub fn is_inside_number(chars: [Char], at: Size) -> Bool {
