@@ -207,8 +207,8 @@ Proved for every input, from the stored rows to the cycle that's worked out for 
 - Every stored urgent notice that's in force for a display is in its cycle in both languages, with
   the whole of one wording in each. Urgent pages come first. Trains never change them, and nor does
   time until an urgent notice ends.
-- No page that a notice's wording is put on is blank, or has a blank row. That pages of trains aren't
-  blank is only tested.
+- No notice's page is blank or has a blank row, and nor is one that says that there are no departures.
+  That pages of trains aren't blank is only tested.
 - Each page is sent with its own kind, language and rows, a fallback, and at least five seconds.
   It expires after three minutes, or 30 and a cycle if it's urgent, or sooner if its notice ends or
   one of its trains is due to come off the display. A page of trains never expires sooner unless some

@@ -59,6 +59,7 @@ pub fn plan(
 ) -> List<Page> {
   claim every page in result { fits(page.rows, setup.grid()) }
   claim every page in result { page.is_true_at(now) }
+  claim every page in result { page.topic.kind is :departures or page.has_no_blank_row() }
 
   // Every urgent notice appears in both languages, whatever the display's own are.
   claim every notice in notices {
@@ -181,6 +182,7 @@ pub proof fn same_urgent_notices(
 }
 
 pub fn urgent_pages(setup: Setup, notices: [Notice]) -> List<Page> {
+  claim every page in result { page.has_no_blank_row() }
   claim every page in result { fits(page.rows, setup.grid()) }
   claim every page in result {
     any notice in notices { is_from(page, notice) }
@@ -205,6 +207,7 @@ fn add_notice(edit pages: List<Page>, setup: Setup, notice: Notice, language: La
     (old pages).has(page) or (fits(page.rows, setup.grid()) and is_from(page, notice))
   }
 
+  claim every page in pages { (old pages).has(page) or page.has_no_blank_row() }
   claim has_notice(pages, notice, language)
   claim every earlier: Notice {
     every said: Language {
@@ -219,12 +222,14 @@ fn add_notice(edit pages: List<Page>, setup: Setup, notice: Notice, language: La
 }
 
 fn in_own_languages(setup: Setup, notice: Notice) -> List<Page> {
+  claim every page in result { page.has_no_blank_row() }
   claim every page in result { fits(page.rows, setup.grid()) and is_from(page, notice) }
 
   setup.languages.flat_map(language => notice_pages(setup, notice, language))
 }
 
 fn notice_pages(setup: Setup, notice: Notice, language: Language) -> List<Page> {
+  claim every page in result { page.has_no_blank_row() }
   claim every page in result { fits(page.rows, setup.grid()) }
   claim spell_out(result, notice, language)
 
@@ -238,6 +243,7 @@ fn notice_pages(setup: Setup, notice: Notice, language: Language) -> List<Page> 
 }
 
 fn empty_board(setup: Setup) -> List<Page> {
+  claim every page in result { page.has_no_blank_row() }
   claim every page in result {
     fits(page.rows, setup.grid())
       and page.topic.kind is :no_departures

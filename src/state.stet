@@ -180,6 +180,7 @@ fn State.notices_at(self, station: Str) -> List<Notice> {
 // What a display should be showing now.
 pub fn State.pages_for(self, station: Str, setup: Setup, now: Moment) -> List<Page> {
   claim every page in result { fits(page.rows, setup.grid()) and page.is_true_at(now) }
+  claim every page in result { page.topic.kind is :departures or page.has_no_blank_row() }
   claim urgent_come_first(result)
   claim urgent_among(result)
     == urgent_pages(setup, urgent_notices(station, setup, @notices_at(station), now))
