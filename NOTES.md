@@ -1,11 +1,5 @@
 # Notes
 
-## Open questions
-- **Should a display be current on its first poll after a restart?** Here it is, as it always was. But
-  only the clock can then say how old its last reply is. If that was set back meanwhile and its replies
-  are lost, it can be wrongly current for up to two minutes (rule 6). Waiting for its second poll would
-  close that gap.
-
 ## What must always hold
 1. No row is wider than its display, and no page is taller.
 2. A train's time and destination are never cut short.
@@ -15,7 +9,8 @@
    ended. Every page has an expiry and a fallback. A held train has no time to leave at, so its page
    lasts the usual three minutes, even if it leaves meanwhile.
 6. A display that's called current really has the pages that it should, unexpired, whatever replies
-   were lost and whatever the disk or a restart did.
+   were lost and whatever the disk or a restart did. It may be current on its first poll after a
+   restart, which has a limit if the clock is set back then: see "Limits" in README.md.
 7. Only dispatchers and admins change what passengers are told.
 8. A text's four wordings always come from one request.
 9. A display that polls as README.md says, and gets its replies, is current by its second poll after

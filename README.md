@@ -5,7 +5,8 @@ its platforms, size and languages. Dispatchers enter departures, platform change
 hold trains or suspend platforms when a line stops. Displays poll for what to show, and staff see
 which of them still show superseded information.
 
-SPEC.md is the brief. NOTES.md has the open questions, and the choices made where it's silent.
+SPEC.md is the brief. NOTES.md has the rules that must always hold, and the choices made where it's
+silent.
 
 ## Running it
     stet build
