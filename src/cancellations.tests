@@ -1,7 +1,7 @@
 // An evening on which several held trains are cancelled together.
 import server/scenarios { TestClient }
 import ./samples { at, train }
-import ./scenes { admin, body_with, dispatcher, enter, install, poll, wait_until, with_ueno }
+import ./scenes { body_with, dispatcher, enter, install, poll, wait_until, with_ueno }
 import ./wording { Language }
 
 with scenarios
@@ -27,9 +27,10 @@ fn expect_cancelled(display: TestClient, clocks: [Str]) {
 
 test "those who wait for an overdue train are told that it's cancelled, however many others are" {
   with_ueno(() => {
-    displays = [install("one", ["1"], columns: 48), install("hall", [], columns: 48)]
-    with_walk = `{"columns":48,"rows":2,"walk_minutes":3}`
-    expect admin().put("/stations/ueno/displays/hall", with_walk).status() == 200
+    displays = [
+      install("one", ["1"], columns: 48),
+      install("hall", [], columns: 48, walk_minutes: 3),
+    ]
     paths = ["17:30", "17:40", "17:50"].map(clock => enter_held(clock))
 
     // The five minutes count from a moment during each request.

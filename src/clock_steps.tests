@@ -3,29 +3,27 @@ import json
 import server/scenarios { TestClient, kill, move_clock, start, wait }
 import ./cycle { Cycle }
 import ./samples { at, train }
-import ./scenes { enter, install, poll, staff, wait_until, with_ueno }
+import ./scenes { catch_up, enter, install, poll, staff, status_of, wait_until, with_ueno }
 
 with scenarios
-
-fn status() -> Text { staff().get("/displays").text_at("items.0.status") }
 
 test "a silent display stays out of contact when the clock is set back" {
   with_ueno(() => {
     display = install("one", ["1"])
     _ = enter(train("18:40", "1"))
     wait_until(at("18:10"))
-    held = poll(display, poll(display))
-    expect status() == "current"
+    held = catch_up(display)
+    expect status_of("one") == "current"
 
     wait_until(at("18:15"))
     move_clock(-10m)
     for _ in 0..=16 {
-      expect status() == "out_of_contact"
+      expect status_of("one") == "out_of_contact"
       wait(30s)
     }
 
-    _ = poll(display, poll(display, held))
-    expect status() == "current"
+    _ = catch_up(display, held)
+    expect status_of("one") == "current"
   })
 }
 
@@ -34,7 +32,7 @@ fn with_current_display(scene: fn(TestClient, Cycle)) {
   with_ueno(() => {
     display = install("one", ["1"])
     _ = enter(train("18:40", "1"))
-    scene(display, poll(display, poll(display)))
+    scene(display, catch_up(display))
   })
 }
 
@@ -42,27 +40,27 @@ test "the minute of silence is a real one, whichever way the clock is set" {
   with_current_display((_, _) => {
     move_clock(each(-10m, -30s, 90s))
     wait(59s)
-    expect status() == "current"
+    expect status_of("one") == "current"
     wait(2s)
-    expect status() == "out_of_contact"
+    expect status_of("one") == "out_of_contact"
   })
 }
 
 test "a display isn't current once the clock is set past its pages' expiry" {
   with_current_display((_, _) => {
     move_clock(3m)
-    expect status() == "out_of_contact"
+    expect status_of("one") == "out_of_contact"
   })
 }
 
 test "setting the clock back doesn't bring back a page that the display has let expire" {
   with_current_display((display, held) => {
     wait_until(at("18:40") + 50s)
-    _ = poll(display, poll(display, held))
+    _ = catch_up(display, held)
     move_clock(-10m)
-    expect status() == "current"
+    expect status_of("one") == "current"
     wait(10s)
-    expect status() == "out_of_contact"
+    expect status_of("one") == "out_of_contact"
   })
 }
 
@@ -72,7 +70,7 @@ test "setting the clock back doesn't make an old reply pass for a new one" {
     move_clock(-5m)
     for _ in 0..3 {
       _ = poll(display, held)
-      expect status() == "out_of_contact"
+      expect status_of("one") == "out_of_contact"
       wait(5s)
     }
   })
@@ -84,7 +82,22 @@ test "a display that's silent for a minute after a restart is out of contact, wh
     start([])
     wait(61s)
     move_clock(-61s)
-    expect status() == "out_of_contact"
+    expect status_of("one") == "out_of_contact"
+  })
+}
+
+test "setting the clock back doesn't change which displays have polled since the start" {
+  with_ueno(() => {
+    display = install("one", ["1"])
+    held = catch_up(display)
+    kill()
+    move_clock(-30s)
+    start([])
+    expect status_of("one") == "unconfirmed"
+
+    move_clock(-1h)
+    _ = catch_up(display, held)
+    expect status_of("one") == "current"
   })
 }
 
@@ -117,7 +130,7 @@ data Truth {
 fn Truth.expect_told(self) {
   clock = json.decode<Cycle>(staff().get("/stations/ueno/displays/one/cycle").body).issued_at
   now = Clock.monotonic()
-  told = status()
+  told = status_of("one")
   if now - @polled_at > 1m { expect told != "current" }
   if now - max(@polled_at, @started_at) > 1m { expect told is "out_of_contact" | "superseded" }
   if told != "current" { return }
@@ -139,7 +152,7 @@ test "however the clock is set, a current display has polled lately and its page
     started_at = Clock.monotonic()
     display = install("one", ["1"])
     if has_a_train { _ = enter(train("18:00", "1")) }
-    held = poll(display, poll(display))
+    held = catch_up(display)
     now = Clock.monotonic()
     var truth = Truth { held, received_at: now, polled_at: now, started_at }
     for step in steps {
@@ -166,7 +179,7 @@ test "however the clock is set, a current display has polled lately and its page
       truth.expect_told()
     }
 
-    _ = poll(display, poll(display, truth.held))
-    expect status() == "current"
+    _ = catch_up(display, truth.held)
+    expect status_of("one") == "current"
   })
 }

@@ -4,7 +4,9 @@ import server/access_test { Customer }
 import server/request_search
 import server/scenarios { TestClient, wait }
 import ./samples { lift_closed, notice_of, train }
-import ./scenes { admin, announce, body_with, dispatcher, enter, install, poll, staff, with_ueno }
+import ./scenes {
+  admin, announce, body_with, catch_up, dispatcher, enter, install, poll, staff, with_ueno,
+}
 
 with scenarios
 
@@ -21,7 +23,7 @@ fn set_up(name: Str) -> Customer {
   _ = dispatcher().post("/stations/ueno/resume", `{"platforms":["3"]}`)
   notice = announce(notice_of(lift_closed(), urgent: false))
   _ = dispatcher().patch(notice, `{"urgent":true,"places":[{"station":"ueno"},{"station":"oji"}]}`)
-  _ = poll(display, poll(display))
+  _ = catch_up(display)
   Customer {
     people: [admin(), dispatcher(), staff(), display],
     refused: [

@@ -7,6 +7,7 @@ import ./main
 import ./notice { Notice }
 import ./samples { train }
 import ./version { Version }
+import ./wording { Language }
 
 const tokens: List<Text> = [
   "ADMIN_TOKENS=aki:aki-0123456789abcdef",
@@ -56,16 +57,45 @@ pub fn announce(notice: Notice) -> Text {
   "/notices/{reply.text_at("id")}"
 }
 
-// Registers a display of two rows at ueno, and returns a client with its token.
-pub fn install(id: Str, platforms: List<Text>, columns: Int = 24) -> TestClient {
-  setup = json.object().put("columns", columns).put("rows", 2).put("platforms", platforms).finish()
-  expect admin().put("/stations/ueno/displays/{id}", setup).status() == 201
+// Registers a display at ueno, and returns a client with its token.
+pub fn install(
+  id: Str,
+  platforms: List<Text>,
+  columns: Int = 24,
+  rows: Int = 2,
+  walk_minutes: Int = 0,
+  languages: List<Language>? = none,
+) -> TestClient {
+  var setup = json.object().put("columns", columns).put("rows", rows).put("platforms", platforms)
+  if walk_minutes != 0 { setup = setup.put("walk_minutes", walk_minutes) }
+  if languages is some(chosen) { setup = setup.put("languages", chosen.map(it => it.name)) }
+
+  saved = admin().put("/stations/ueno/displays/{id}", setup.finish())
+  expect saved.status() == 201 and saved.int_at("walk_minutes") == walk_minutes
   holder_of(id, admin().post("/stations/ueno/displays/{id}/token", "").text_at("token"))
+}
+
+// What staff are told of a display.
+pub fn status_of(id: Str) -> Text {
+  reports = staff().get("/displays")
+  for at in 0..reports.int_at("items.size") {
+    if reports.text_at("items.{at}.id") == id { return reports.text_at("items.{at}.status") }
+  }
+
+  panic("that display isn't listed")
 }
 
 // Polls as README.md says to. `held` is the last reply that the display received.
 pub fn poll(display: TestClient, held: Cycle? = none) -> Cycle {
   poll_saying(display, held?.version, held?.issued_at)
+}
+
+// Polls twice, to fetch the pages and then to confirm them. Returns the second reply.
+pub fn catch_up(display: TestClient, held: Cycle? = none) -> Cycle {
+  first = poll(display, held)
+  second = poll(display, first)
+  expect second.version == first.version
+  second
 }
 
 pub fn poll_saying(display: TestClient, showing: Version?, last_reply_at: Moment?) -> Cycle {

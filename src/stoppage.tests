@@ -3,7 +3,9 @@ import json
 import server/scenarios { Reply, TestClient, kill, start }
 import ./departure { Details }
 import ./samples { morning, takasaki }
-import ./scenes { admin, dispatcher, install, poll, staff, wait_until, with_server }
+import ./scenes {
+  admin, catch_up, dispatcher, install, poll, staff, status_of, wait_until, with_server,
+}
 
 with scenarios
 
@@ -67,11 +69,6 @@ fn listed(display: TestClient) -> List<Train> { board(display).map(line => line.
 
 fn on_hold(train: Train) -> (Train, Text, Text) { (train, "発車時刻未定", "Delayed, time unknown") }
 
-fn status_of(display: Str) -> Text {
-  at = ["narrow", "one", "two"].find(display) else panic("that's no display")
-  staff().get("/displays").text_at("items.{at}.status")
-}
-
 fn Ueno.hold_a_train(self) {
   wait_until(morning("10:00"))
   expect @patch(:a, `{"held":true}`).json_at("held") == "true"
@@ -94,7 +91,7 @@ fn Ueno.release_it(self) {
 
 fn Ueno.suspend_a_platform(edit self) {
   wait_until(morning("10:06"))
-  for display in [@one, @narrow, @two] { _ = poll(display, poll(display)) }
+  for display in [@one, @narrow, @two] { _ = catch_up(display) }
   expect staff().get("/displays?status=current").int_at("items.size") == 3
 
   suspend = "/stations/ueno/suspend"

@@ -5,7 +5,9 @@ import server/scenarios { Reply, TestClient, kill, start }
 import ./cycle { Cycle }
 import ./departure { Departure, Details }
 import ./samples { morning, takasaki }
-import ./scenes { admin, dispatcher, enter, holder_of, poll, staff, wait_until, with_server }
+import ./scenes {
+  admin, catch_up, dispatcher, enter, install, poll, staff, status_of, wait_until, with_server,
+}
 
 with scenarios
 
@@ -26,15 +28,10 @@ fn put_display(id: Str, more: Str) -> Reply {
   admin().put("{displays}/{id}", `{"columns":48,"rows":2` + more + "}")
 }
 
-fn install(id: Str, more: Str, walk_minutes: Int) -> TestClient {
-  expect put_display(id, more).int_at("walk_minutes") == walk_minutes
-  holder_of(id, admin().post("{displays}/{id}/token", "").text_at("token"))
-}
-
-// One field of what staff are told of the gate, the bridge and platform 1.
-fn reported(field: Str) -> List<Text> {
-  reply = staff().get("/displays")
-  [1, 0, 2].map(at => copy reply.json_at("items.{at}.{field}").trim_chars(`"`))
+// The walks of the bridge, the gate and platform 1, as staff see them.
+fn walks() -> List<Int> {
+  reports = staff().get("/displays")
+  List.filled_by(3, at => reports.int_at("items.{at}.walk_minutes"))
 }
 
 fn Ueno.enter(edit self, train: Train) {
@@ -68,7 +65,7 @@ fn refuse_impossible_walks() {
     expect put_display("gate", `,"walk_minutes":` + minutes).status() == 400
   }
 
-  expect reported("walk_minutes") == ["3", "1", "0"]
+  expect walks() == [1, 3, 0]
 }
 
 fn Ueno.drop_a_train(self) {
@@ -92,17 +89,17 @@ fn Ueno.delay_it(self) {
 }
 
 fn Ueno.change_the_walk(self) {
-  for display in [@gate, @bridge, @one] { _ = poll(display, poll(display)) }
-  expect reported("status") == ["current", "current", "current"]
+  for display in [@gate, @bridge, @one] { _ = catch_up(display) }
+  expect ["gate", "bridge", "one"].map(id => status_of(id)) == ["current", "current", "current"]
 
   expect put_display("gate", "").int_at("walk_minutes") == 0
-  expect reported("status") == ["superseded", "current", "current"]
+  expect ["gate", "bridge", "one"].map(id => status_of(id)) == ["superseded", "current", "current"]
   expect trains_in(json.decode<Cycle>(staff().get("{displays}/gate/cycle").body)) == [:b, :a]
 
   expect put_display("gate", `,"walk_minutes":3`).status() == 200
   kill()
   start([])
-  expect reported("walk_minutes") == ["3", "1", "0"]
+  expect walks() == [1, 3, 0]
   expect listed(@gate) == [:c, :d]
 }
 
@@ -135,9 +132,9 @@ test "passengers are told of the trains that they can catch, and of the last" {
   with_server(() => {
     expect admin().put("/stations/ueno", `{"platforms":["1","2"]}`).status() == 201
     var ueno = Ueno {
-      gate: install("gate", `,"walk_minutes":3`, walk_minutes: 3),
-      bridge: install("bridge", `,"platforms":["1"],"walk_minutes":1`, walk_minutes: 1),
-      one: install("one", `,"platforms":["1"]`, walk_minutes: 0),
+      gate: install("gate", [], columns: 48, walk_minutes: 3),
+      bridge: install("bridge", ["1"], columns: 48, walk_minutes: 1),
+      one: install("one", ["1"], columns: 48),
     }
 
     for train in [Train.a, :b, :c, :d] { ueno.enter(train) }

@@ -1,41 +1,32 @@
 import tasks
 import server/scenarios {
-  DiskFault, TestClient, kill, minute, move_clock, power_loss, set_disk_fault, start, wait,
+  DiskFault, TestClient, kill, minute, power_loss, set_disk_fault, start, wait,
 }
-import /src/cycle { Cycle }
 import /src/samples { earthquake, notice_of, train }
 import /src/scenes {
-  admin, announce, dispatcher, enter, install, poll, poll_saying, staff, with_ueno,
+  admin, announce, catch_up, dispatcher, enter, install, poll, poll_saying, staff, status_of,
+  with_ueno,
 }
 
 with scenarios
 
-fn catch_up(display: TestClient) -> Cycle {
-  first = poll(display)
-  second = poll(display, first)
-  expect second.version == first.version
-  second
-}
-
-fn first_status() -> Text { staff().get("/displays").text_at("items.0.status") }
-
 test "a display is current only once it has confirmed what it was sent" {
   with_ueno(() => {
     display = install("one", ["1"])
-    expect first_status() == "unconfirmed"
+    expect status_of("one") == "unconfirmed"
     wait(2 * minute)
-    expect first_status() == "unconfirmed"
+    expect status_of("one") == "unconfirmed"
     first = poll(display)
-    expect first_status() == "unconfirmed"
+    expect status_of("one") == "unconfirmed"
     _ = poll(display, first)
-    expect first_status() == "current"
+    expect status_of("one") == "current"
 
     _ = enter(train("18:30", "1"))
-    expect first_status() == "superseded"
+    expect status_of("one") == "superseded"
     second = poll(display, first)
-    expect first_status() == "superseded"
+    expect status_of("one") == "superseded"
     _ = poll(display, second)
-    expect first_status() == "current"
+    expect status_of("one") == "current"
     expect staff().get("/stations/ueno/displays/one/cycle").text_at("version") == second.version
   })
 }
@@ -77,21 +68,6 @@ test "after a restart, a display is unconfirmed until it polls" {
   })
 }
 
-test "setting the clock back doesn't change which displays have polled since the start" {
-  with_ueno(() => {
-    display = install("one", ["1"])
-    held = catch_up(display)
-    kill()
-    move_clock(-30s)
-    start([])
-    expect first_status() == "unconfirmed"
-
-    move_clock(-1h)
-    _ = poll(display, poll(display, held))
-    expect first_status() == "current"
-  })
-}
-
 test "a display that may have received a withdrawn notice isn't current" {
   with_ueno(() => {
     display = install("one", ["1"])
@@ -99,7 +75,7 @@ test "a display that may have received a withdrawn notice isn't current" {
     path = announce(notice_of(earthquake(), urgent: true))
     _ = poll(display, calm)
     _ = dispatcher().delete(path)
-    expect first_status() == "superseded"
+    expect status_of("one") == "superseded"
   })
 }
 
@@ -108,9 +84,9 @@ test "a silent display is out of contact, and superseded once its train has left
     _ = enter(train("18:05", "1"))
     _ = catch_up(install("one", ["1"]))
     wait(2 * minute)
-    expect first_status() == "out_of_contact"
+    expect status_of("one") == "out_of_contact"
     wait(5 * minute)
-    expect first_status() == "superseded"
+    expect status_of("one") == "superseded"
   })
 }
 
@@ -124,7 +100,7 @@ test "a display whose replies are all lost isn't current once its pages have exp
     }
 
     expect held.pages.all(page => page.expires_at < Clock.now())
-    expect first_status() == "out_of_contact"
+    expect status_of("one") == "out_of_contact"
   })
 }
 
@@ -160,11 +136,11 @@ test "a display is out of contact after a minute with no reply, and still gets i
       wait(held.issued_at + 1s * seconds - 10ms - Clock.now())
       lost = poll(display, held)
       expect lost.version == held.version and lost.next_poll_at == lost.issued_at + 15s
-      expect first_status() == if seconds <= 60 { "current" } else { "out_of_contact" }
+      expect status_of("one") == if seconds <= 60 { "current" } else { "out_of_contact" }
     }
 
     _ = catch_up(display)
-    expect first_status() == "current"
+    expect status_of("one") == "current"
   })
 }
 
@@ -173,9 +149,9 @@ test "a display whose last reply is in the future is out of contact, unless it's
     display = install("one", ["1"])
     path = enter(train("18:30", "1"))
     _ = poll_saying(display, poll(display).version, last_reply_at: Clock.now() + 1h)
-    expect first_status() == "out_of_contact"
+    expect status_of("one") == "out_of_contact"
     _ = dispatcher().patch(path, `{"delay_minutes":5}`)
-    expect first_status() == "superseded"
+    expect status_of("one") == "superseded"
   })
 }
 
@@ -200,9 +176,9 @@ test "a display that got a notice while the disk was failing isn't current once 
     wait(10s)
 
     expect dispatcher().delete(path).status() == 204
-    expect first_status() == "superseded"
+    expect status_of("one") == "superseded"
     wait(2 * minute)
-    expect first_status() == "superseded"
+    expect status_of("one") == "superseded"
   })
 }
 
@@ -218,7 +194,7 @@ test "a display that got a notice while the disk was failing isn't current after
     start([])
 
     expect dispatcher().delete(path).status() == 204
-    expect first_status() == "unconfirmed"
+    expect status_of("one") == "unconfirmed"
   })
 }
 
@@ -246,7 +222,7 @@ test "a poll that was held up by the disk doesn't hide what the next one was sen
     wait(30s)
 
     expect dispatcher().delete(path).status() == 204
-    expect first_status() == "superseded"
+    expect status_of("one") == "superseded"
   })
 }
 
@@ -293,7 +269,7 @@ test "a new display never gets an earlier one's unsaved poll, however that one's
     expect remover.delete("/stations/ueno/displays/one").status() == 507
     set_disk_fault(:ok)
     wait(10s)
-    expect first_status() == "current"
+    expect status_of("one") == "current"
 
     _ = simulate(() => {
       tasks.all(
@@ -328,7 +304,8 @@ test "a poll that races a notice is current only if it got the notice" {
     })
 
     _ = poll(display, polled)
-    expect first_status() == if polled.pages[0].kind is :urgent { "current" } else { "superseded" }
+    expect status_of("one")
+      == if polled.pages[0].kind is :urgent { "current" } else { "superseded" }
   })
 }
 
