@@ -1,82 +1,36 @@
 // A morning on which the line stops, followed on three displays from the first hold to the last.
-import json
-import server/scenarios { Reply, TestClient, kill, start }
-import ./departure { Details }
-import ./samples { morning, takasaki }
-import ./scenes {
-  admin, catch_up, dispatcher, install, poll, staff, status_of, wait_until, with_server,
-}
+import server/scenarios { kill, start }
+import ./samples { morning }
+import ./scenes { admin, catch_up, dispatcher, staff, status_of, wait_until, with_server }
+import ./ueno { Ueno, departures, rows_in }
 
 with scenarios
 
-const departures = "/stations/ueno/departures"
-
-// The trains have one destination, so their times tell them apart.
-table Train | clock: Str | platform: Str {
-  z         | "09:55"    | "1"
-  a         | "10:02"    | "1"
-  b         | "10:10"    | "1"
-  c         | "10:20"    | "1"
-  d         | "10:40"    | "1"
-  e         | "10:30"    | "2"
-  f         | "10:50"    | "1"
-  g         | "10:55"    | "1"
-  h         | "10:33"    | "1"
-}
-
-data Ueno { one: TestClient, narrow: TestClient, two: TestClient, ids: Map<Train, Text> = Map() }
-
-fn Ueno.enter(edit self, train: Train) -> Reply {
-  details = Details {
-    time: morning(train.clock),
-    platform: train.platform,
-    destination: takasaki(),
-  }
-
-  reply = dispatcher().post(departures, json.encode(details))
-  @ids[train] = reply.text_at("id")
-  reply
-}
-
-fn Ueno.patch(self, train: Train, body: Str) -> Reply {
-  dispatcher().patch("{departures}/{@ids.get(train) else panic("it wasn't entered")}", body)
-}
-
-fn Ueno.held(self) -> List<Train> {
-  reply = staff().get("{departures}?held=true")
-  List.filled_by(reply.int_at("items.size"), i => {
-    id = reply.text_at("items.{i}.id")
-    Train.all.first_where(train => @ids.get(train) == id) else panic("that's no train of ours")
-  })
-}
+fn Ueno.held(self) -> List<Text> { @trains_in_list(staff().get("{departures}?held=true")) }
 
 // Each train that a display lists, with its remarks in Japanese and in English.
-fn board(display: TestClient) -> List<(Train, Text, Text)> {
-  pages = poll(display).pages
-  ja = pages.filter(page => page.language is :ja).flat_map(page => page.rows)
-  en = pages.filter(page => page.language is :en).flat_map(page => page.rows)
-  List.filled_by(ja.size, i => {
-    train = Train.all.first_where(it => ja[i].starts_with(it.clock)) else panic("that's no train")
+fn Ueno.board(self, display: Str) -> List<(Text, Text, Text)> {
+  cycle = @poll(display)
+  (trains, ja, en) = (@trains_in(cycle), rows_in(cycle, :ja), rows_in(cycle, :en))
+  List.filled_by(trains.size, i => {
     (
-      train,
-      copy ja[i].trim_prefix("{train.clock} 高崎").trim(),
-      copy en[i].trim_prefix("{train.clock} Takasaki").trim(),
+      trains[i],
+      copy ja[i].trim_prefix("{trains[i]} 高崎").trim(),
+      copy en[i].trim_prefix("{trains[i]} Takasaki").trim(),
     )
   })
 }
 
-fn listed(display: TestClient) -> List<Train> { board(display).map(line => line.0) }
-
-fn on_hold(train: Train) -> (Train, Text, Text) { (train, "発車時刻未定", "Delayed, time unknown") }
+fn on_hold(train: Text) -> (Text, Text, Text) { (train, "発車時刻未定", "Delayed, time unknown") }
 
 fn Ueno.hold_a_train(self) {
   wait_until(morning("10:00"))
-  expect @patch(:a, `{"held":true}`).json_at("held") == "true"
+  expect @patch("10:02", `{"held":true}`).json_at("held") == "true"
   for clock in ["10:00", "10:05"] {
     wait_until(morning(clock))
-    expect board(@one) == [(:b, "", ""), (:c, "", ""), on_hold(:a)]
+    expect @board("one") == [("10:10", "", ""), ("10:20", "", ""), on_hold("10:02")]
 
-    cycle = poll(@narrow)
+    cycle = @poll("narrow")
     expect cycle.pages[2..].map(page => page.rows)
       == [["10:02 高崎    時刻未定"], ["10:02 Takasaki Delayed"]]
     expect cycle.pages[2..].all(page => page.expires_at == cycle.issued_at + 3m)
@@ -84,14 +38,14 @@ fn Ueno.hold_a_train(self) {
 }
 
 fn Ueno.release_it(self) {
-  expect @patch(:a, `{"held":false}`).status() == 409
-  expect @patch(:a, `{"held":false,"delay_minutes":6}`).status() == 200
-  expect board(@one) == [(:a, "6分遅れ", "6 min late"), (:b, "", "")]
+  expect @patch("10:02", `{"held":false}`).status() == 409
+  expect @patch("10:02", `{"held":false,"delay_minutes":6}`).status() == 200
+  expect @board("one") == [("10:02", "6分遅れ", "6 min late"), ("10:10", "", "")]
 }
 
 fn Ueno.suspend_a_platform(edit self) {
   wait_until(morning("10:06"))
-  for display in [@one, @narrow, @two] { _ = catch_up(display) }
+  for _, display in @displays { _ = catch_up(display) }
   expect staff().get("/displays?status=current").int_at("items.size") == 3
 
   suspend = "/stations/ueno/suspend"
@@ -103,12 +57,12 @@ fn Ueno.suspend_a_platform(edit self) {
     expect reply.status() == 200 and reply.body == `{"suspended":["1"]}`
   }
 
-  expect @held() == [:a, :b, :c, :d]
+  expect @held() == ["10:02", "10:10", "10:20", "10:40"]
   expect status_of("one") == "superseded" and status_of("two") == "current"
-  expect board(@one) == [on_hold(:a), on_hold(:b)]
-  expect @patch(:d, `{"held":false}`).status() == 409
-  expect @enter(:f).json_at("held") == "true"
-  expect @patch(:f, `{"held":true}`).status() == 200
+  expect @board("one") == [on_hold("10:02"), on_hold("10:10")]
+  expect @patch("10:40", `{"held":false}`).status() == 409
+  expect @enter("10:50", "1").json_at("held") == "true"
+  expect @patch("10:50", `{"held":true}`).status() == 200
 }
 
 fn Ueno.restart_and_see_a_train_off(self) {
@@ -116,68 +70,70 @@ fn Ueno.restart_and_see_a_train_off(self) {
   start([])
   wait_until(morning("10:25"))
   expect staff().get("/stations").json_at("items.0.suspended") == `["1"]`
-  expect listed(@one) == [:a, :b]
+  expect @listed("one") == ["10:02", "10:10"]
 
-  expect @patch(:a, `{"departed":true}`).json_at("held") == "false"
-  expect listed(@one) == [:b, :c]
-  expect @patch(:a, `{"departed":false}`).json_at("held") == "true"
-  expect listed(@one) == [:a, :b]
-  expect @patch(:a, `{"departed":true}`).status() == 200
+  expect @patch("10:02", `{"departed":true}`).json_at("held") == "false"
+  expect @listed("one") == ["10:10", "10:20"]
+  expect @patch("10:02", `{"departed":false}`).json_at("held") == "true"
+  expect @listed("one") == ["10:02", "10:10"]
+  expect @patch("10:02", `{"departed":true}`).status() == 200
 }
 
 fn Ueno.move_two_trains(self) {
-  expect @patch(:c, `{"platform":"2"}`).json_at("held") == "true"
-  expect @patch(:d, `{"platform":"2"}`).json_at("held") == "false"
-  expect listed(@two) == [:e, :d, :c] and listed(@one) == [:d, :b, :c, :f]
-  for display in [@one, @two] {
-    expect board(display)[2] == (:c, "2番線に変更 発車時刻未定", "Now Plat.2 Delayed")
+  expect @patch("10:20", `{"platform":"2"}`).json_at("held") == "true"
+  expect @patch("10:40", `{"platform":"2"}`).json_at("held") == "false"
+  expect @listed("two") == ["10:30", "10:40", "10:20"]
+  expect @listed("one") == ["10:40", "10:10", "10:20", "10:50"]
+  for display in ["one", "two"] {
+    expect @board(display)[2] == ("10:20", "2番線に変更 発車時刻未定", "Now Plat.2 Delayed")
   }
 }
 
 fn Ueno.cancel_a_train(self) {
   wait_until(morning("10:26"))
-  expect @patch(:b, `{"cancelled":true}`).json_at("held") == "false"
+  expect @patch("10:10", `{"cancelled":true}`).json_at("held") == "false"
   took = Clock.now() - morning("10:26")
-  expect @patch(:b, `{"held":true}`).status() == 409
+  expect @patch("10:10", `{"held":true}`).status() == 409
 
   wait_until(morning("10:30") + 59s)
-  expect board(@one)[0] == (:b, "運休", "Cancelled")
-  pages = poll(@one).pages
+  expect @board("one")[0] == ("10:10", "運休", "Cancelled")
+  pages = @poll("one").pages
   end = pages[0].expires_at
   expect morning("10:31") <= end <= morning("10:31") + took and pages[1].expires_at == end
   wait_until(end)
-  expect not listed(@one).has(:b)
+  expect not @listed("one").has("10:10")
 }
 
 fn Ueno.resume(edit self) {
   wait_until(morning("10:32"))
-  expect @enter(:g).json_at("held") == "true" and @enter(:h).json_at("held") == "true"
+  expect @enter("10:55", "1").json_at("held") == "true"
+  expect @enter("10:33", "1").json_at("held") == "true"
 
   wait_until(morning("10:35"))
   expect dispatcher().post("/stations/ueno/resume", "\{}").body == `{"suspended":[]}`
-  expect @held() == [:c, :h, :f] and listed(@one) == [:d, :g, :c, :h, :f]
+  expect @held() == ["10:20", "10:33", "10:50"]
+  expect @listed("one") == ["10:40", "10:55", "10:20", "10:33", "10:50"]
 }
 
 fn Ueno.forget_a_train(self) {
   wait_until(morning("10:19") + 24h)
-  expect listed(@two) == [:c]
+  expect @listed("two") == ["10:20"]
   wait_until(morning("10:20") + 24h)
-  expect poll(@two).pages.all(page => page.kind is :no_departures)
-  expect @held() == [:h, :f]
+  expect @poll("two").pages.all(page => page.kind is :no_departures)
+  expect @held() == ["10:33", "10:50"]
 }
 
 test "passengers are told of each train until it has really gone" {
   set_time_limit(2m)
   with_server(() => {
     expect admin().put("/stations/ueno", `{"platforms":["1","2"]}`).status() == 201
-    var ueno = Ueno {
-      one: install("one", ["1"], columns: 48),
-      narrow: install("narrow", ["1"], columns: 22),
-      two: install("two", ["2"], columns: 48),
-    }
+    var ueno = Ueno {}
+    ueno.install("one", ["1"])
+    ueno.install("narrow", ["1"], columns: 22)
+    ueno.install("two", ["2"])
 
-    for train in [Train.z, :a, :b, :c, :d, :e] {
-      reply = ueno.enter(train)
+    for train in ["09:55", "10:02", "10:10", "10:20", "10:40", "10:30"] {
+      reply = ueno.enter(train, platform: if train == "10:30" { "2" } else { "1" })
       expect reply.json_at("held") == "false" and reply.json_at("departed") == "false"
     }
 

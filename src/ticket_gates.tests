@@ -1,28 +1,15 @@
 // A morning at the ticket gates, which are three minutes' walk from the trains, and at two displays
 // that are nearer.
 import json
-import server/scenarios { Reply, TestClient, kill, start }
+import server/scenarios { Reply, kill, start }
 import ./cycle { Cycle }
-import ./departure { Departure, Details }
-import ./samples { morning, takasaki }
-import ./scenes {
-  admin, catch_up, dispatcher, enter, install, poll, staff, status_of, wait_until, with_server,
-}
+import ./samples { morning }
+import ./scenes { admin, catch_up, dispatcher, staff, status_of, wait_until, with_server }
+import ./ueno { Ueno, departures }
 
 with scenarios
 
 const displays = "/stations/ueno/displays"
-
-// The trains have one destination, so their times tell them apart.
-table Train | clock: Str | platform: Str {
-  a         | "10:05"    | "1"
-  b         | "10:07"    | "2"
-  c         | "10:12"    | "1"
-  d         | "10:20"    | "1"
-  e         | "10:40"    | "2"
-}
-
-data Ueno { gate: TestClient, bridge: TestClient, one: TestClient, paths: Map<Train, Text> = Map() }
 
 fn put_display(id: Str, more: Str) -> Reply {
   admin().put("{displays}/{id}", `{"columns":48,"rows":2` + more + "}")
@@ -34,29 +21,9 @@ fn walks() -> List<Int> {
   List.filled_by(3, at => reports.int_at("items.{at}.walk_minutes"))
 }
 
-fn Ueno.enter(edit self, train: Train) {
-  details = Details {
-    time: morning(train.clock),
-    platform: train.platform,
-    destination: takasaki(),
-  }
-
-  @paths[train] = enter(Departure { details })
-}
-
-fn Ueno.path(self, train: Train) -> Text { @paths.get(train) else panic("it wasn't entered") }
-
-fn trains_in(cycle: Cycle) -> List<Train> {
-  cycle.pages.filter(page => page.language is :en).flat_map(page => page.rows).map(row => {
-    Train.all.first_where(train => row.starts_with(train.clock)) else panic("that's no train")
-  })
-}
-
-fn listed(display: TestClient) -> List<Train> { trains_in(poll(display)) }
-
-fn expect_board(display: TestClient, trains: List<Train>, expires: Str) {
-  cycle = poll(display)
-  expect trains_in(cycle) == trains
+fn Ueno.expect_board(self, display: Str, trains: List<Text>, expires: Str) {
+  cycle = @poll(display)
+  expect @trains_in(cycle) == trains
   expect cycle.pages.all(page => page.expires_at == morning(expires))
 }
 
@@ -70,54 +37,55 @@ fn refuse_impossible_walks() {
 
 fn Ueno.drop_a_train(self) {
   wait_until(morning("10:02") + 59s)
-  expect_board(@gate, [:a, :b], expires: "10:03")
+  @expect_board("gate", ["10:05", "10:07"], expires: "10:03")
   wait_until(morning("10:03"))
-  expect_board(@gate, [:b, :c], expires: "10:05")
-  expect_board(@bridge, [:a, :c], expires: "10:05")
-  expect_board(@one, [:a, :c], expires: "10:06")
-  expect @path(:a).ends_with(staff().get("/stations/ueno/departures").text_at("items.0.id"))
+  @expect_board("gate", ["10:07", "10:12"], expires: "10:05")
+  @expect_board("bridge", ["10:05", "10:12"], expires: "10:05")
+  @expect_board("one", ["10:05", "10:12"], expires: "10:06")
+  expect @trains_in_list(staff().get(departures))[0] == "10:05"
 }
 
 fn Ueno.delay_it(self) {
   wait_until(morning("10:04"))
-  expect dispatcher().patch(@path(:a), `{"delay_minutes":3}`).status() == 200
-  expect listed(@gate) == [:b, :a]
+  expect @patch("10:05", `{"delay_minutes":3}`).status() == 200
+  expect @listed("gate") == ["10:07", "10:05"]
   wait_until(morning("10:05"))
-  expect listed(@gate) == [:a, :c]
+  expect @listed("gate") == ["10:05", "10:12"]
   wait_until(morning("10:06"))
-  expect listed(@gate) == [:c, :d]
+  expect @listed("gate") == ["10:12", "10:20"]
 }
 
 fn Ueno.change_the_walk(self) {
-  for display in [@gate, @bridge, @one] { _ = catch_up(display) }
+  for _, display in @displays { _ = catch_up(display) }
   expect ["gate", "bridge", "one"].map(id => status_of(id)) == ["current", "current", "current"]
 
   expect put_display("gate", "").int_at("walk_minutes") == 0
   expect ["gate", "bridge", "one"].map(id => status_of(id)) == ["superseded", "current", "current"]
-  expect trains_in(json.decode<Cycle>(staff().get("{displays}/gate/cycle").body)) == [:b, :a]
+  preview = json.decode<Cycle>(staff().get("{displays}/gate/cycle").body)
+  expect @trains_in(preview) == ["10:07", "10:05"]
 
   expect put_display("gate", `,"walk_minutes":3`).status() == 200
   kill()
   start([])
   expect walks() == [1, 3, 0]
-  expect listed(@gate) == [:c, :d]
+  expect @listed("gate") == ["10:12", "10:20"]
 }
 
 fn Ueno.cancel_a_train(self) {
   wait_until(morning("10:09"))
-  expect dispatcher().patch(@path(:c), `{"cancelled":true}`).status() == 200
+  expect @patch("10:12", `{"cancelled":true}`).status() == 200
   wait_until(morning("10:11"))
-  expect_board(@gate, [:c, :d], expires: "10:13")
-  expect poll(@gate).pages[1].rows[0].ends_with("Cancelled")
+  @expect_board("gate", ["10:12", "10:20"], expires: "10:13")
+  expect @poll("gate").pages[1].rows[0].ends_with("Cancelled")
 }
 
 fn Ueno.keep_the_last_train(edit self) {
   wait_until(morning("10:19"))
-  expect_board(@gate, [:d], expires: "10:21")
-  @enter(:e)
-  expect listed(@gate) == [:e]
+  @expect_board("gate", ["10:20"], expires: "10:21")
+  _ = @enter("10:40", "2")
+  expect @listed("gate") == ["10:40"]
   wait_until(morning("10:20"))
-  expect listed(@bridge) == [:d]
+  expect @listed("bridge") == ["10:20"]
 }
 
 fn refuse_empty_selections() {
@@ -131,13 +99,15 @@ test "passengers are told of the trains that they can catch, and of the last" {
   set_time_limit(2m)
   with_server(() => {
     expect admin().put("/stations/ueno", `{"platforms":["1","2"]}`).status() == 201
-    var ueno = Ueno {
-      gate: install("gate", [], columns: 48, walk_minutes: 3),
-      bridge: install("bridge", ["1"], columns: 48, walk_minutes: 1),
-      one: install("one", ["1"], columns: 48),
+    var ueno = Ueno {}
+    ueno.install("gate", [], walk_minutes: 3)
+    ueno.install("bridge", ["1"], walk_minutes: 1)
+    ueno.install("one", ["1"])
+
+    for (train, platform) in [("10:05", "1"), ("10:07", "2"), ("10:12", "1"), ("10:20", "1")] {
+      _ = ueno.enter(train, platform)
     }
 
-    for train in [Train.a, :b, :c, :d] { ueno.enter(train) }
     refuse_impossible_walks()
     ueno.drop_a_train()
     ueno.delay_it()
