@@ -1,9 +1,9 @@
 // Sample values for the tests.
 import time
-import ./cells { Row }
+import ./cells { Columns, Grid, Row }
 import ./departure { Departure, Details }
 import ./notice { Notice, Place }
-import ./page { Page }
+import ./page { Page, Topic, message_pages }
 import ./station { Platform, Platforms }
 import ./wording { Bilingual, Wording }
 
@@ -90,3 +90,17 @@ pub fn notice_of(
 pub fn drawn_rows(rows: [Row]) -> Text { rows.map(row => Text.from_chars(row)).join("|") }
 
 pub fn drawn(pages: [Page]) -> List<Text> { pages.map(page => drawn_rows(page.rows)) }
+
+// An urgent notice's pages, with a slash between one and the next.
+pub fn urgent_on(grid: Grid, wording: Wording) -> Text {
+  topic = Topic { kind: :urgent, language: :ja, ends_at: none }
+  drawn(message_pages(grid, topic, wording)).join(" / ")
+}
+
+pub fn on_one_row(columns: Columns, text: Text) -> Text {
+  urgent_on(Grid { columns, rows: 1 }, Wording { long: text, short: text })
+}
+
+pub type NarrowColumns = Columns where it <= 16
+
+pub fn without_spaces(text: Str) -> Text { text.replace(" ", "").replace("\u{3000}", "") }
