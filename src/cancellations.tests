@@ -1,7 +1,9 @@
 // An evening on which several held trains are cancelled together.
 import server/scenarios { TestClient }
 import ./samples { at, train }
-import ./scenes { body_with, dispatcher, enter, install, poll, wait_until, with_ueno }
+import ./scenes {
+  body_with, dispatcher, enter, install, poll, shown_on, wait_until, with_platforms, with_ueno,
+}
 import ./wording { Language }
 
 with scenarios
@@ -58,5 +60,27 @@ test "held trains that are cancelled before they're overdue are listed as other 
     wait_until(at("18:10"))
     for path in paths { cancel(path) }
     expect_cancelled(display, ["18:20", "18:30"])
+  })
+}
+
+// The pages of a display of one row, with single spaces between their words.
+fn lines_on(display: TestClient) -> List<Text> {
+  shown_on(display).map(row => row.words().list().join(" "))
+}
+
+test "a cancelled held train is listed where it is or was, and is held again if it's reinstated" {
+  with_platforms(["1", "2"], () => {
+    one = install("one", ["1"], columns: 48, rows: 1, languages: [:en])
+    two = install("two", ["2"], columns: 48, rows: 1, languages: [:en])
+    clocks = ["17:20", "17:30", "17:40", "17:50"]
+    paths = clocks.map(clock => enter_held(clock))
+    expect dispatcher().patch(paths[3], `{"platform":"2"}`).status() == 200
+    for path in paths { cancel(path) }
+
+    cancelled = clocks.map(clock => "{clock} Tokyo Cancelled")
+    expect lines_on(one) == cancelled and lines_on(two) == ["17:50 Tokyo Cancelled"]
+
+    expect dispatcher().patch(paths[0], `{"cancelled":false}`).json_at("held") == "true"
+    expect lines_on(one) == cancelled[1..] + ["17:20 Tokyo Delayed, time unknown"]
   })
 }

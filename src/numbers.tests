@@ -18,11 +18,16 @@ test on_one_row {
   24, "高崎線の遅れは最大1時間30分です"      => "高崎線の遅れは最大 / 1時間30分です"
   24, "高崎線の運転再開は午後10時です"       => "高崎線の運転再開は / 午後10時です"
   24, "高崎線の運転再開は午前零時です"       => "高崎線の運転再開は / 午前零時です"
+  24, "高崎線の運転再開予定午前9:15です"     => "高崎線の運転再開予定 / 午前9:15です"
   24, "Trains resume at 10:30 pm"            => "Trains resume at / 10:30 pm"
 
   // These aren't times.
   24, "Trains will stop at 10 amid snow"     => "Trains will stop at 10 / amid snow"
   24, "高崎線の快速は本日午後3本運休"        => "高崎線の快速は本日午後 / 3本運休"
+
+  // A time with p.m. may break, and so may a date in kanji.
+  24, "Trains resume at 10:30 p.m."          => "Trains resume at 10:30 / p.m."
+  24, "高崎線の運転再開は1月18日です"        => "高崎線の運転再開は1月 / 18日です"
 
   // A sign is part of the number after it, and joins that to any before it.
   24, "For help call 050-2016-1600"          => "For help call / 050-2016-1600"

@@ -26,9 +26,12 @@ pub fn dispatcher() -> TestClient { holder_of("dai", "dai-0123456789abcdef") }
 pub fn staff() -> TestClient { holder_of("sho", "sho-0123456789abcdef") }
 
 // Starts a server that has the station ueno, with platforms 1 to 3.
-pub fn with_ueno(scene: fn()) {
+pub fn with_ueno(scene: fn()) { with_platforms(["1", "2", "3"], scene) }
+
+pub fn with_platforms(platforms: List<Text>, scene: fn()) {
   with_server(() => {
-    expect admin().put("/stations/ueno", `{"platforms":["1","2","3"]}`).status() == 201
+    station = json.object().put("platforms", platforms).finish()
+    expect admin().put("/stations/ueno", station).status() == 201
     scene()
   })
 }
@@ -103,4 +106,9 @@ pub fn poll_saying(display: TestClient, showing: Version?, last_reply_at: Moment
   reply = display.post("/poll", body.finish())
   expect reply.status() == 200
   json.try_decode<Cycle>(reply.body) else panic("the reply is not a cycle")
+}
+
+// The pages that a poll gets, with a bar between one row and the next.
+pub fn shown_on(display: TestClient) -> List<Text> {
+  poll(display).pages.map(page => page.rows.join("|"))
 }

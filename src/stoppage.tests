@@ -1,7 +1,7 @@
 // A morning on which the line stops, followed on three displays from the first hold to the last.
 import server/scenarios { kill, start }
 import ./samples { morning }
-import ./scenes { admin, catch_up, dispatcher, staff, status_of, wait_until, with_server }
+import ./scenes { catch_up, dispatcher, staff, status_of, wait_until, with_platforms }
 import ./ueno { Ueno, departures, rows_in }
 
 with scenarios
@@ -125,8 +125,7 @@ fn Ueno.forget_a_train(self) {
 
 test "passengers are told of each train until it has really gone" {
   set_time_limit(2m)
-  with_server(() => {
-    expect admin().put("/stations/ueno", `{"platforms":["1","2"]}`).status() == 201
+  with_platforms(["1", "2"], () => {
     var ueno = Ueno {}
     ueno.install("one", ["1"])
     ueno.install("narrow", ["1"], columns: 22)

@@ -4,7 +4,7 @@ import json
 import server/scenarios { Reply, kill, start }
 import ./cycle { Cycle }
 import ./samples { morning }
-import ./scenes { admin, catch_up, dispatcher, staff, status_of, wait_until, with_server }
+import ./scenes { admin, catch_up, dispatcher, staff, status_of, wait_until, with_platforms }
 import ./ueno { Ueno, departures }
 
 with scenarios
@@ -97,8 +97,7 @@ fn refuse_empty_selections() {
 
 test "passengers are told of the trains that they can catch, and of the last" {
   set_time_limit(2m)
-  with_server(() => {
-    expect admin().put("/stations/ueno", `{"platforms":["1","2"]}`).status() == 201
+  with_platforms(["1", "2"], () => {
     var ueno = Ueno {}
     ueno.install("gate", [], walk_minutes: 3)
     ueno.install("bridge", ["1"], walk_minutes: 1)

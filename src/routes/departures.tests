@@ -1,7 +1,9 @@
 import tasks
 import server/scenarios { hour, move_clock, wait }
 import /src/samples { bilingual, haneda, narita, train }
-import /src/scenes { admin, body_with, dispatcher, enter, install, poll, staff, with_ueno }
+import /src/scenes {
+  admin, body_with, dispatcher, enter, install, poll, staff, with_platforms, with_ueno,
+}
 
 with scenarios
 
@@ -213,5 +215,14 @@ test "a refused hold or release changes nothing" {
     both = body_with("18:30", `"held":true,"departed":true`)
     expect dispatcher().post(departures, both).status() == 409
     expect staff().get(departures).body == before
+  })
+}
+
+test "an empty amendment leaves a held train as it was" {
+  with_platforms(["1", "2"], () => {
+    entered = dispatcher().post(departures, body_with("18:30", `"held":true`))
+    amended = dispatcher().patch("{departures}/{entered.text_at("id")}", "\{}")
+    expect amended.status() == 200 and amended.body == entered.body
+    expect amended.json_at("held") == "true"
   })
 }

@@ -1,7 +1,9 @@
 import tasks
 import server/scenarios { Reply, kill, start }
-import /src/samples { narita, train }
-import /src/scenes { admin, dispatcher, enter, staff, with_ueno }
+import /src/samples { bilingual, narita, train }
+import /src/scenes {
+  admin, dispatcher, enter, install, poll, shown_on, staff, with_platforms, with_ueno,
+}
 
 with scenarios
 
@@ -83,5 +85,19 @@ test "a destination can't be amended to one that a display would cut short" {
     path = enter(train("18:05", "1"))
     refused = dispatcher().patch(path, json.object().put("destination", narita()).finish())
     expect refused.status() == 400 and refused.contains("16 by 1")
+  })
+}
+
+test "a display needs room for a train only in its own languages" {
+  with_platforms(["1", "2"], () => {
+    display = install("east", ["1"], columns: 14, rows: 1, languages: [:ja])
+    destination = bilingual("成田空港", "成田空港", "Narita Airport", "Narita Airport")
+    _ = enter(train("18:30", "1", destination))
+    expect shown_on(display) == ["18:30 成田空港"]
+    before = poll(display).version
+
+    refused = admin().put(east, `{"platforms":["1"],"columns":14,"rows":1}`)
+    expect refused.status() == 400 and refused.text_at("error") == "destination_too_long"
+    expect shown_on(display) == ["18:30 成田空港"] and poll(display).version == before
   })
 }

@@ -1,12 +1,10 @@
-import server/scenarios { TestClient, anonymous, minute, power_loss, start, wait }
-import /src/samples { earthquake, lift_closed, notice_of, train }
-import /src/scenes { admin, announce, dispatcher, enter, holder_of, install, with_ueno }
+import server/scenarios { anonymous, minute, power_loss, start, wait }
+import /src/samples { bilingual, earthquake, lift_closed, notice_of, train }
+import /src/scenes {
+  admin, announce, dispatcher, enter, holder_of, install, shown_on, with_platforms, with_ueno,
+}
 
 with scenarios
-
-fn shown_on(display: TestClient) -> List<Text> {
-  scenes.poll(display).pages.map(page => page.rows.join("|"))
-}
 
 test "a platform change reaches the old and the new platform, even after a power failure" {
   with_ueno(() => {
@@ -26,6 +24,17 @@ test "a platform change reaches the old and the new platform, even after a power
     expect shown_on(three) == nothing
     wait(6 * minute)
     expect shown_on(one) == nothing and shown_on(two) == nothing
+  })
+}
+
+test "a destination is wrapped by the same rules as a notice" {
+  with_platforms(["1", "2"], () => {
+    japanese = install("ja", ["1"], columns: 14, languages: [:ja])
+    english = install("en", ["1"], columns: 17, languages: [:en])
+    (ja, en) = ("成田空港\u{3000}第２ビル", "Airport T1-2 Station")
+    _ = enter(train("18:30", "1", bilingual(ja, ja, en, en)))
+    expect shown_on(japanese) == ["18:30 成田空港|第２ビル"]
+    expect shown_on(english) == ["18:30 Airport|T1-2 Station"]
   })
 }
 
