@@ -12,7 +12,7 @@ test "a silent display stays out of contact when the clock is set back" {
     display = install("one", ["1"])
     _ = enter(train("18:40", "1"))
     wait_until(at("18:10"))
-    held = catch_up(display)
+    last_reply = catch_up(display)
     expect status_of("one") == "current"
 
     wait_until(at("18:15"))
@@ -22,7 +22,7 @@ test "a silent display stays out of contact when the clock is set back" {
       wait(30s)
     }
 
-    _ = catch_up(display, held)
+    _ = catch_up(display, last_reply)
     expect status_of("one") == "current"
   })
 }
@@ -54,9 +54,9 @@ test "a display isn't current once the clock is set past its pages' expiry" {
 }
 
 test "setting the clock back doesn't bring back a page that the display has let expire" {
-  with_current_display((display, held) => {
+  with_current_display((display, last_reply) => {
     wait_until(at("18:40") + 50s)
-    _ = catch_up(display, held)
+    _ = catch_up(display, last_reply)
     move_clock(-10m)
     expect status_of("one") == "current"
     wait(10s)
@@ -65,11 +65,11 @@ test "setting the clock back doesn't bring back a page that the display has let 
 }
 
 test "setting the clock back doesn't make an old reply pass for a new one" {
-  with_current_display((display, held) => {
+  with_current_display((display, last_reply) => {
     wait(5m)
     move_clock(-5m)
     for _ in 0..3 {
-      _ = poll(display, held)
+      _ = poll(display, last_reply)
       expect status_of("one") == "out_of_contact"
       wait(5s)
     }
@@ -89,14 +89,14 @@ test "a display that's silent for a minute after a restart is out of contact, wh
 test "setting the clock back doesn't change which displays have polled since the start" {
   with_ueno(() => {
     display = install("one", ["1"])
-    held = catch_up(display)
+    last_reply = catch_up(display)
     kill()
     move_clock(-30s)
     start([])
     expect status_of("one") == "unconfirmed"
 
     move_clock(-1h)
-    _ = catch_up(display, held)
+    _ = catch_up(display, last_reply)
     expect status_of("one") == "current"
   })
 }
@@ -119,9 +119,9 @@ type Step =
 
 type Steps = List<Step> where it.size <= 12
 
-// What has really happened, by a clock that nobody sets. `held` is the display's last reply.
+// What has really happened, by a clock that nobody sets.
 data Truth {
-  held: Cycle,
+  last_reply: Cycle,
   received_at: MonotonicTime,
   polled_at: MonotonicTime,
   started_at: MonotonicTime,
@@ -137,9 +137,11 @@ fn Truth.expect_told(self) {
 
   // No page has expired by the service's clock, or by the display's count from its last reply. The
   // service can't tell how old a reply from before it started really is.
-  expect @held.pages.all(page => clock < page.expires_at)
+  expect @last_reply.pages.all(page => clock < page.expires_at)
   if @started_at < @received_at {
-    expect @held.pages.all(page => @held.issued_at + (now - @received_at) < page.expires_at)
+    expect @last_reply.pages.all(
+      page => @last_reply.issued_at + (now - @received_at) < page.expires_at
+    )
   }
 }
 
@@ -152,15 +154,17 @@ test "however the clock is set, a current display has polled lately and its page
     started_at = Clock.monotonic()
     display = install("one", ["1"])
     if has_a_train { _ = enter(train("18:00", "1")) }
-    held = catch_up(display)
+    last_reply = catch_up(display)
     now = Clock.monotonic()
-    var truth = Truth { held, received_at: now, polled_at: now, started_at }
+    var truth = Truth { last_reply, received_at: now, polled_at: now, started_at }
     for step in steps {
       match step {
         :poll | :lose_reply => {
-          reply = poll(display, truth.held)
+          reply = poll(display, truth.last_reply)
           truth.polled_at = Clock.monotonic()
-          if step is :poll { (truth.held, truth.received_at) = (reply, truth.polled_at) }
+          if step is :poll {
+            (truth.last_reply, truth.received_at) = (reply, truth.polled_at)
+          }
         }
         :pass(span) => wait(span.length)
         :pass_unseen(span) => {
@@ -179,7 +183,7 @@ test "however the clock is set, a current display has polled lately and its page
       truth.expect_told()
     }
 
-    _ = catch_up(display, truth.held)
+    _ = catch_up(display, truth.last_reply)
     expect status_of("one") == "current"
   })
 }

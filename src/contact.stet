@@ -52,8 +52,8 @@ pub fn status(
 
   // Whichever version the display has, staff hear of it if it's the wrong one.
   claim if latest is some(contact) {
-    every held: Version {
-      if (contact.showing == held or contact.sent == held) and held != wanted {
+    every version: Version {
+      if (contact.showing == version or contact.sent == version) and version != wanted {
         result is :superseded
       }
     }

@@ -47,14 +47,14 @@ test "no sequence of requests breaks a rule or gets a 500" (seed: request_search
 
 // Plays a display as README.md says to, polling before each page. Returns the rows that it showed.
 fn watch(display: TestClient, length: Duration) -> Set<Text> {
-  var held = poll(display), next = 0, seen = Set<Text>()
+  var last_reply = poll(display), next = 0, seen = Set<Text>()
   until = Clock.now() + length
   while Clock.now() < until {
-    fresh = poll(display, held)
-    if fresh.urgent_version != held.urgent_version or next >= fresh.pages.size { next = 0 }
-    held = fresh
+    fresh = poll(display, last_reply)
+    if fresh.urgent_version != last_reply.urgent_version or next >= fresh.pages.size { next = 0 }
+    last_reply = fresh
 
-    page = held.pages[next]
+    page = last_reply.pages[next]
     expect Clock.now() < page.expires_at
     seen.add(page.rows.join("|"))
     wait(1s * page.seconds)

@@ -104,7 +104,7 @@ data Board {
   track: Track?,
   client: TestClient,
   walk: Walk = 0,
-  held: (Cycle, List<Line>)? = none,
+  last_reply: (Cycle, List<Line>)? = none,
   latest: Report? = none,
   saved: Report? = none,  // what `latest` goes back to if the power is cut
   has_polled_since_start: Bool = false,
@@ -321,13 +321,13 @@ fn Railway.poll(
 ) {
   wanted = @lines(@boards[at], Clock.now())
   edit board = @boards[at]
-  replied_at = if tells_time { board.held?.0.issued_at } else { none }
-  sent = poll_saying(board.client, board.held?.0.version, replied_at)
+  replied_at = if tells_time { board.last_reply?.0.issued_at } else { none }
+  sent = poll_saying(board.client, board.last_reply?.0.version, replied_at)
   expect_lines(sent, wanted)
-  board.latest = Report { at: sent.issued_at, said: board.held?.1, replied_at, sent: wanted }
+  board.latest = Report { at: sent.issued_at, said: board.last_reply?.1, replied_at, sent: wanted }
   board.has_polled_since_start = true
   if is_saved { board.saved = board.latest }
-  if reply_arrives { board.held = (sent, wanted) }
+  if reply_arrives { board.last_reply = (sent, wanted) }
 }
 
 fn Railway.amend(edit self, pick: Pick, soon: Moment, change_for: fn(Train) -> Change) {
@@ -522,9 +522,9 @@ fn Railway.compare(edit self) {
     // Whatever the rule for a status is, a display that's called current really has these pages,
     // and none has expired.
     if status == "current" {
-      expect board.held is some((held, lines))
+      expect board.last_reply is some((reply, lines))
         and lines == wanted
-        and held.pages.all(page => now < page.expires_at)
+        and reply.pages.all(page => now < page.expires_at)
     }
 
     board.history.push((cycle, wanted))

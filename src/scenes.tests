@@ -88,14 +88,14 @@ pub fn status_of(id: Str) -> Text {
   panic("that display isn't listed")
 }
 
-// Polls as README.md says to. `held` is the last reply that the display received.
-pub fn poll(display: TestClient, held: Cycle? = none) -> Cycle {
-  poll_saying(display, held?.version, held?.issued_at)
+// Polls as README.md says to.
+pub fn poll(display: TestClient, last_reply: Cycle? = none) -> Cycle {
+  poll_saying(display, last_reply?.version, last_reply?.issued_at)
 }
 
 // Polls twice, to fetch the pages and then to confirm them. Returns the second reply.
-pub fn catch_up(display: TestClient, held: Cycle? = none) -> Cycle {
-  first = poll(display, held)
+pub fn catch_up(display: TestClient, last_reply: Cycle? = none) -> Cycle {
+  first = poll(display, last_reply)
   second = poll(display, first)
   expect second.version == first.version
   second

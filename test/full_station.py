@@ -162,10 +162,10 @@ def count_held(station):
 
 def catch_up(display):
     _, token = display
-    held = call("POST", "/poll", {}, token=token)
-    report = {"showing": held["version"], "last_reply_at": held["issued_at"]}
+    reply = call("POST", "/poll", {}, token=token)
+    report = {"showing": reply["version"], "last_reply_at": reply["issued_at"]}
     call("POST", "/poll", report, token=token)
-    return held["issued_at"]
+    return reply["issued_at"]
 
 
 server = start()

@@ -83,12 +83,17 @@ fn report_on(
 
   // If it's current, no page has expired in the reply that it said it had, either by the clock or
   // by the time that has really passed since.
-  claim every held: Cycle {
+  claim every last_reply: Cycle {
     if result.status is :current
-        and latest_poll?.last_reply_at == held.issued_at
-        and delivers(held, state.pages_for(key.0, setup, now), setup.grid(), held.issued_at) {
-      every page in held.pages {
-        now < page.expires_at and held.issued_at + elapsed.since_reply < page.expires_at
+        and latest_poll?.last_reply_at == last_reply.issued_at
+        and delivers(
+          last_reply,
+          state.pages_for(key.0, setup, now),
+          setup.grid(),
+          last_reply.issued_at,
+        ) {
+      every page in last_reply.pages {
+        now < page.expires_at and last_reply.issued_at + elapsed.since_reply < page.expires_at
       }
     }
   }

@@ -54,16 +54,16 @@ test "after a restart, a display is unconfirmed until it polls" {
   with_ueno(() => {
     (small, big) = (install("small", ["1"]), install("big", ["1"], columns: 48))
     _ = enter(train("18:30", "1"))
-    (big_held, small_held) = (catch_up(big), catch_up(small))
+    (big_reply, small_reply) = (catch_up(big), catch_up(small))
     before = staff().get("/displays").body
     kill()
     start([])
     expect staff().get("/displays").body == before.replace(`"current"`, `"unconfirmed"`)
     expect staff().get("/displays?status=unconfirmed").int_at("items.size") == 2
 
-    _ = poll(small, small_held)
+    _ = poll(small, small_reply)
     expect staff().get("/displays?status=current").text_at("items.0.id") == "small"
-    wait(big_held.issued_at + 61s - Clock.now())
+    wait(big_reply.issued_at + 61s - Clock.now())
     expect staff().get("/displays?status=out_of_contact").text_at("items.0.id") == "big"
   })
 }
@@ -93,13 +93,13 @@ test "a silent display is out of contact, and superseded once its train has left
 test "a display whose replies are all lost isn't current once its pages have expired" {
   with_ueno(() => {
     display = install("one", ["1"])
-    held = catch_up(display)
+    last_reply = catch_up(display)
     for _ in 0..40 {
       wait(5s)
-      _ = poll(display, held)
+      _ = poll(display, last_reply)
     }
 
-    expect held.pages.all(page => page.expires_at < Clock.now())
+    expect last_reply.pages.all(page => page.expires_at < Clock.now())
     expect status_of("one") == "out_of_contact"
   })
 }
@@ -130,12 +130,12 @@ test "a display is out of contact after a minute with no reply, and still gets i
   with_ueno(() => {
     display = install("one", ["1"])
     _ = enter(train("18:30", "1"))
-    held = catch_up(display)
+    last_reply = catch_up(display)
     for seconds in 5..=65 by 5 {
       // A poll takes a moment to arrive. src/contact.tests has the exact minute.
-      wait(held.issued_at + 1s * seconds - 10ms - Clock.now())
-      lost = poll(display, held)
-      expect lost.version == held.version and lost.next_poll_at == lost.issued_at + 15s
+      wait(last_reply.issued_at + 1s * seconds - 10ms - Clock.now())
+      lost = poll(display, last_reply)
+      expect lost.version == last_reply.version and lost.next_poll_at == lost.issued_at + 15s
       expect status_of("one") == if seconds <= 60 { "current" } else { "out_of_contact" }
     }
 
