@@ -4,11 +4,12 @@ const wanted: Version = "0123456789abcdef0123456789abcdef"
 
 // The status of a display that polled `silence` ago, when its last reply was `reply_age` old.
 fn status_after(silence: Duration, reply_age: Duration?, showing: Version? = wanted) -> Status {
-  polled_at = at("18:00")
-  last_reply_at: Time? = if reply_age is some(age) { polled_at - age } else { none }
-  latest = Contact { polled_at, showing, sent: wanted, last_reply_at }
+  wall_polled_at = at("18:00")
+  last_reply_at: Time? = if reply_age is some(age) { wall_polled_at - age } else { none }
+  contact = Contact { wall_polled_at, showing, sent: wanted, last_reply_at }
   elapsed = Elapsed { since_poll: silence, since_reply: silence + (reply_age else 0s) }
-  status(latest, is_since_start: true, elapsed, wanted, ends_at: none, polled_at + silence)
+  latest = LatestPoll { contact, timing: :since_start(elapsed) }
+  status(latest, wanted, wall_ends_at: none, wall_polled_at + silence)
 }
 
 test "a display's last reply may be from no time to exactly a minute before its poll" {

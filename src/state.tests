@@ -89,7 +89,7 @@ test "only dispatchers change notices, until they end" {
 
 test "only a display says what it shows" {
   who = each("display:ueno/east", "display:ueno/west", "aki")
-  latest = Contact { polled_at: at("18:00"), showing: none, sent: "0".repeat(32) }
+  latest = Contact { wall_polled_at: at("18:00"), showing: none, sent: "0".repeat(32) }
   expect (who == "display:ueno/east")
     == is_allowed(admin_role, state => state.contacts.put(("ueno", "east"), latest), who: who)
 }

@@ -5,10 +5,10 @@ import json { Json }
 import server/http { Request }
 import server/verbs { Verbs }
 import /src/access { Staff }
-import /src/contact { Contact, Elapsed, Status }
+import /src/contact { LatestPoll, Status }
 import /src/cycle { Cycle, delivers }
 import /src/display { Setup }
-import /src/heard { Heard }
+import /src/heard { Heard, Polls }
 import /src/state { database, Key, State }
 import /src/version { Content, Version }
 import ./paging { Limit, Listing }
@@ -41,7 +41,7 @@ data Report {
 Report is Json { writes_null = true }
 
 fn list(_: Staff, request: Request, search: Search) -> Listing<Report> {
-  (polls, steady_now, now) = (Heard.all(), Clock.monotonic(), Clock.now())
+  (polls, monotonic_now, wall_now) = (Heard.all(), Clock.monotonic(), Clock.now())
   database.read(request, state => {
     var rows = state.displays.all()
     if search.station is some(station) {
@@ -51,79 +51,73 @@ fn list(_: Staff, request: Request, search: Search) -> Listing<Report> {
     }
 
     Listing.of(rows.page(search.from, search.limit, (key, display) => {
-      elapsed = polls.elapsed(key, steady_now)
-      report = report_on(state, key, display.setup, polls.latest(key), elapsed, now)
+      report = report_on(state, polls, key, display.setup, wall_now, monotonic_now)
       if search.status is none or search.status == report.status { report } else { none }
     }))
   })
 }
 
-// `recent` is the display's latest poll, if it has polled since the service started.
 fn report_on(
   state: State,
+  polls: Polls,
   key: Key,
   setup: Setup,
-  recent: Contact?,
-  elapsed: Elapsed,
-  now: Moment,
+  wall_now: Moment,
+  monotonic_now: MonotonicTime,
 ) -> Report {
-  spec latest_poll = recent else state.contacts.row(key)
+  spec recent = polls.since_start(key, monotonic_now)
+  spec last_contact = recent?.contact else state.contacts.row(key)
 
   // Current means that the display lately said it had, and was sent, what a poll would get now. A
   // poll that's known only from the disk is never enough.
   claim if result.status is :current and state.displays.row(key)?.setup == setup {
-    recent is some(latest)
+    recent is some(LatestPoll { contact: latest, timing: :since_start(elapsed) })
       and elapsed.since_poll <= 1m
       and latest.last_reply_at is some(replied_at)
-      and replied_at <= latest.polled_at <= replied_at + 1m
+      and replied_at <= latest.wall_polled_at <= replied_at + 1m
       and elapsed.since_reply <= elapsed.since_poll + 1m
       and latest.showing == latest.sent
-      and latest.sent == state.cycle_for(key, latest.showing, now).version
+      and latest.sent == state.cycle_for(key, latest.showing, wall_now).version
   }
 
-  // If it's current, no page has expired in the reply that it said it had, either by the clock or
-  // by the time that has really passed since.
-  claim every last_reply: Cycle {
+  // If it's current, no page has expired in the reply that it said it had, either by the wall clock
+  // or by the time that has really passed since.
+  claim every reply: Cycle {
     if result.status is :current
-        and latest_poll?.last_reply_at == last_reply.issued_at
+        and last_contact?.last_reply_at == reply.issued_at
         and delivers(
-          last_reply,
-          state.pages_for(key.0, setup, now),
+          reply,
+          state.pages_for(key.0, setup, wall_now),
           setup.grid(),
-          last_reply.issued_at,
+          reply.issued_at,
         ) {
-      every page in last_reply.pages {
-        now < page.expires_at and last_reply.issued_at + elapsed.since_reply < page.expires_at
+      recent?.timing is some(:since_start(elapsed)) and every page in reply.pages {
+        wall_now < page.expires_at and reply.issued_at + elapsed.since_reply < page.expires_at
       }
     }
   }
 
   // A display that was sent anything else is reported, however long it has been silent.
-  claim if state.displays.row(key)?.setup == setup and latest_poll is some(latest) {
-    latest.sent == state.cycle_for(key, latest.showing, now).version or result.status is :superseded
+  claim if state.displays.row(key)?.setup == setup and last_contact is some(latest) {
+    latest.sent == state.cycle_for(key, latest.showing, wall_now).version
+      or result.status is :superseded
   }
 
   (station, id) = key
-  pages = state.pages_for(station, setup, now)
-  ends_at = pages.filter_map(page => page.topic.ends_at).min()
+  pages = state.pages_for(station, setup, wall_now)
+  wall_ends_at = pages.filter_map(page => page.topic.ends_at).min()
   should_show = Content { grid: setup.grid(), pages }.version()
-  latest = recent else state.contacts.get(key)
+  latest = polls.since_start(key, monotonic_now)
+    else polls.before_start(state.contacts.get(key), monotonic_now)
   Report {
     station,
     id,
     setup: format.Flat(setup),
-    status: contact.status(
-      latest,
-      is_since_start: recent is not none,
-      elapsed,
-      should_show,
-      ends_at,
-      now,
-    ),
-    showing: latest?.showing,
+    status: contact.status(latest, should_show, wall_ends_at, wall_now),
+    showing: latest?.contact.showing,
     should_show,
-    last_poll_at: latest?.polled_at,
-    last_reply_at: latest?.last_reply_at,
+    last_poll_at: latest?.contact.wall_polled_at,
+    last_reply_at: latest?.contact.last_reply_at,
   }
 }
 

@@ -14,14 +14,14 @@ pub fn add_routes(edit router: http.Router<Text>) {
 }
 
 // A display that has just started has neither of these.
-data Poll is Json { showing: Version? = none, last_reply_at: Time? = none }
+data PollForm is Json { showing: Version? = none, last_reply_at: Time? = none }
 
-fn poll(caller: SignedIn<Text>, request: Request, asked: Poll) -> Response {
+fn poll(caller: SignedIn<Text>, request: Request, asked: PollForm) -> Response {
   key = access.display_key(caller.id) else panic("only displays reach this route")
-  (turn, now, began_at) = (Heard.begin(key), Clock.now(), Clock.monotonic())
-  issued = database.read(request, state => state.cycle_for(key, asked.showing, now))
+  (turn, wall_now, monotonic_now) = (Heard.begin(key), Clock.now(), Clock.monotonic())
+  issued = database.read(request, state => state.cycle_for(key, asked.showing, wall_now))
   latest = Contact {
-    polled_at: now,
+    wall_polled_at: wall_now,
     showing: asked.showing,
     sent: issued.version,
     last_reply_at: asked.last_reply_at,
@@ -36,6 +36,6 @@ fn poll(caller: SignedIn<Text>, request: Request, asked: Poll) -> Response {
     Log.line("couldn't save a poll: {e}")
   }
 
-  Heard.finish(key, turn, latest, began_at)
+  Heard.finish(key, turn, latest, monotonic_now)
   http.json_of(200, issued)
 }
