@@ -1,6 +1,6 @@
 // A page with half of a number would send people to another platform, or at another time.
-import ./cells { wrap }
 import ./samples { NarrowColumns, on_one_row, without_spaces }
+import ./wrapping { wrap }
 
 test on_one_row {
   // A number stays whole, in any numerals.

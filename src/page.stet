@@ -1,8 +1,7 @@
 // A page is what a display shows at one time.
-import ./cells {
-  Grid, Row, all_within, begins_with_ink, first_page, fits, ink, ink_of_rows, width, wrap,
-}
+import ./cells { Grid, Row, all_within, begins_with_ink, first_page, fits, ink, ink_of_rows, width }
 import ./wording { Language, Wording }
+import ./wrapping { wrap }
 
 pub type Kind = urgent | departures | no_departures | notice
 

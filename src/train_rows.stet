@@ -1,10 +1,11 @@
 // Fits one train into a display's rows, in the fullest wording that there's room for.
 import ./cells {
-  Grid, Row, all_within, cells_in, first_page, has_cells_for, ink, ink_of_rows, pack, shown_between,
-  shows, width, wrap,
+  Grid, Row, all_within, cells_in, first_page, has_cells_for, ink, ink_of_rows, shown_between,
+  shows, width,
 }
 import ./departure { Departure, Details }
 import ./wording { Language, Length }
+import ./wrapping { pack, wrap }
 
 // The neat ways to lay a train out, best first.
 type Shape = one_row | remarks_below | destination_below
