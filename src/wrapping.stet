@@ -3,7 +3,7 @@ import ./cells {
   Columns, Grid, Row, all_within, begins_with_ink, cells_in, char_width, has_cells_for, ink,
   ink_of_rows, is_space,
 }
-import ./numbers { Ties, is_inside_number, is_numeral }
+import ./numbers { Ties, is_numeral }
 
 // Breaks text into rows, between words where it can. Only the spaces at a break are dropped.
 pub fn wrap(chars: [Char], columns: Columns) -> List<Row> {
@@ -81,27 +81,34 @@ fn full_row_end(chars: [Char], start: Size, columns: Columns) -> Size {
   end
 }
 
-// Returns where the row that begins at `start` ends. That's the last good break that fits. A word
-// that's wider than the row is split as late as it can be, and inside a number only if that's wider
-// too.
+// What the end of a row can fall in, from the best to the worst.
+type Break = clean | in_word | in_wide_number | in_tied_part
+
+// Returns where the row that begins at `start` ends. That's the best break that fits, and the last
+// of several that are as good. So `ties` keep a number or a time whole even if that splits a word.
 fn row_end(chars: [Char], ties: Ties, start: Size, columns: Columns) -> Size {
   require start < chars.size
   claim start < result <= chars.size and cells_in(chars[start..result]) <= columns
 
   full = full_row_end(chars, start, columns)
+  var best_end = full, best = Break.in_tied_part
   for end in reverse start + 1..full + 1 {
-    if ties.may_break(end) and is_good_break(chars, end) { return end }
+    here = break_before(chars, ties, end)
+    if here is :clean { return end }
+    if Int(here) < Int(best) { (best_end, best) = (end, here) }
   }
 
-  for end in reverse start + 1..full + 1 {
-    if ties.may_break(end) and not is_inside_number(chars, end) { return end }
-  }
+  best_end
+}
 
-  for end in reverse start + 1..full + 1 {
-    if ties.may_break(end) { return end }
-  }
+fn break_before(chars: [Char], ties: Ties, at: Size) -> Break {
+  require 0 < at <= chars.size
 
-  full
+  match ties.before(at) {
+    :firm => :in_tied_part
+    :loose => :in_wide_number
+    :free => if is_between_words(chars, at) { :clean } else { :in_word }
+  }
 }
 
 // Japanese may break between any two characters, but not before a closing mark, a small kana or a
@@ -109,16 +116,16 @@ fn row_end(chars: [Char], ties: Ties, start: Size, columns: Columns) -> Size {
 const never_first = "、。，．・：；？！）」』】〕〉》］\u{ff5d}ー～々ぁぃぅぇぉっゃゅょァィゥェォッャュョヶ｡､｣ｰﾞﾟ,.:;!?)".char_list()
 const never_last = "（「『【〔〈《［\u{ff5b}｢(".char_list()
 
-// Whether a row may end just before `at`, without splitting an English word or a number, or parting
-// a number from what follows it, as in 3番.
-fn is_good_break(chars: [Char], at: Size) -> Bool {
+// Whether a row may end just before `at`, without splitting an English word or parting a number
+// from what follows it, as in 3番.
+fn is_between_words(chars: [Char], at: Size) -> Bool {
   require 0 < at <= chars.size
 
   last = chars[at - 1]
   if is_space(last) { return false }
   next = chars.get(at) else return true
   if is_space(next) or last == '-' { return true }
-  if is_numeral(last) or is_inside_number(chars, at) { return false }
+  if is_numeral(last) { return false }
   if never_first.has(next) or never_last.has(last) { return false }
   last >= '\u{3000}' or next >= '\u{3000}'
 }
