@@ -36,9 +36,8 @@ pub data Listed { train: Departure, until: Moment }
 
 pub spec fn until_gone(train: Departure) -> Listed { Listed { train, until: train.gone_at() } }
 
-// Returns the next few trains, the cancelled ones among them, every platform change and every
-// cancelled train that's overdue, in the order that they leave. Then come the held trains, which
-// are picked in the same way but apart, so that neither kind hides the other.
+// Returns the trains that have a `Reason` to be listed, in the order that they leave. Then come the
+// held trains, which are picked in the same way but apart, so that neither kind hides the other.
 pub fn pick_trains(setup: Setup, trains: [Departure], now: Moment) -> List<Listed> {
   claim every train in trains {
     if train.has_moved() and train.is_upcoming(now) and is_or_was_here(setup, train) {
@@ -95,7 +94,7 @@ pub fn pick_trains(setup: Setup, trains: [Departure], now: Moment) -> List<Liste
     .filter(train => may_matter(setup, train, now) and train.is_on_hold())
     .sorted_by(train => train.details.time)
   last = reach.last_train(setup, trains, now)
-  first = first_and_moved(setup, timed, last, now)
+  first = pick_among(setup, timed, last, now)
 
   // A train that's out of reach leaves before any that isn't, and so has been dropped.
   prove every train in trains {
@@ -119,7 +118,7 @@ pub fn pick_trains(setup: Setup, trains: [Departure], now: Moment) -> List<Liste
     any listed in first { takes_room(setup, listed.train, last, now) }
   }
 
-  first + first_and_moved(setup, held, last, now)
+  first + pick_among(setup, held, last, now)
 }
 
 spec fn may_be_next(setup: Setup, train: Departure, last: LastTrain?, now: Moment) -> Bool {
@@ -130,9 +129,38 @@ spec fn takes_room(setup: Setup, train: Departure, last: LastTrain?, now: Moment
   may_be_next(setup, train, last, now) and not train.details.cancelled
 }
 
-// Trains that are cancelled, moved away or dropped don't use up the room for the others. A moved
-// one is picked even once it's dropped, since a platform change has to appear.
-fn first_and_moved(
+// Why a train is listed.
+type Reason =
+  | next                   // It's one of the next few from here, and isn't cancelled.
+  | cancelled_among_next   // It's one of the first few cancelled ones before the last of those.
+  | cancelled_and_overdue  // It was held, so people may still be waiting for it.
+  | moved                  // A platform change has to appear, even once the train is dropped.
+
+// How many trains have been listed so far for each of the two reasons that have a limit.
+data Counts { next: Int = 0, cancelled_among_next: Int = 0 }
+
+// Returns the first reason that applies. Trains that are cancelled, moved away or dropped never
+// count as `next`, so they can't hide one that passengers could take.
+fn reason_to_list(
+  setup: Setup,
+  train: Departure,
+  so_far: Counts,
+  last: LastTrain?,
+  now: Moment,
+) -> Reason? {
+  limit = max(setup.rows, 2)
+  is_here = setup.serves(train.details.platform)
+  is_cancelled = train.details.cancelled
+  is_among_next = so_far.next < limit and is_here and not is_dropped(setup, train, last, now)
+
+  if is_among_next and not is_cancelled { return :next }
+  if is_among_next and so_far.cancelled_among_next < limit { return :cancelled_among_next }
+  if is_here and is_cancelled and train.is_overdue(now) { return :cancelled_and_overdue }
+  if train.has_moved() { :moved } else { none }
+}
+
+// `candidates` are in the order that they're to be listed.
+fn pick_among(
   setup: Setup,
   candidates: [Departure],
   last: LastTrain?,
@@ -157,32 +185,24 @@ fn first_and_moved(
     }
   }
 
-  wanted = max(setup.rows, 2)
-  var picked = List<Listed>(), running = 0, cancelled = 0
+  var picked = List<Listed>(), so_far = Counts {}
   for at, train in candidates {
     invariant picked.size > 0
-      or (running == 0
-        and cancelled == 0
+      or (so_far == Counts {}
         and every earlier in candidates[..at] { not may_be_next(setup, earlier, last, now) })
-    invariant running <= picked.count(listed => takes_room(setup, listed.train, last, now))
+    invariant so_far.next <= picked.count(listed => takes_room(setup, listed.train, last, now))
     invariant every earlier in candidates[..at] {
       if takes_room(setup, earlier, last, now) {
-        running >= wanted or picked.any(listed => listed.train == earlier)
+        so_far.next >= max(setup.rows, 2) or picked.any(listed => listed.train == earlier)
       }
     }
 
-    is_here = setup.serves(train.details.platform)
-    var is_next = running < wanted and is_here and not is_dropped(setup, train, last, now)
-    if is_next and train.details.cancelled {
-      is_next = cancelled < wanted
-      cancelled += 1
-    } else if is_next {
-      running += 1
-    }
-
-    is_awaited = is_here and train.details.cancelled and train.is_overdue(now)
-    if is_next or is_awaited or train.has_moved() {
-      picked.push(Listed { train, until: listed_until(setup, train, last, now) })
+    reason = reason_to_list(setup, train, so_far, last, now) else continue
+    picked.push(Listed { train, until: listed_until(setup, train, last, now) })
+    match reason {
+      :next => so_far.next += 1
+      :cancelled_among_next => so_far.cancelled_among_next += 1
+      :cancelled_and_overdue | :moved => {}
     }
   }
 
