@@ -10,7 +10,7 @@ import ./wording { Language }
 // A train as one display shows it.
 pub fn rows_of(setup: Setup, train: Departure, language: Language) -> List<Row> {
   claim reads_right(result, setup, train, language)
-  claim if train.is_on_hold() {
+  claim if train.is_held_unless_gone() {
     shows_as_held(result, train, language, setup.platforms.size != 1)
   }
 

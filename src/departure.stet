@@ -127,8 +127,11 @@ pub fn Departure.has_gone(self, now: Moment) -> Bool {
   @has_departed() or @gone_at() <= now
 }
 
-// Whether the train is held for as long as it hasn't gone.
-pub fn Departure.is_on_hold(self) -> Bool { @hold is some(:on(_)) and not @details.cancelled }
+// This doesn't look at the time, so it stays true once the hold's day is up. For a train that's
+// known not to have gone, it's the same as `is_held`.
+pub fn Departure.is_held_unless_gone(self) -> Bool {
+  @hold is some(:on(_)) and not @details.cancelled
+}
 
 pub fn Departure.is_held(self, now: Moment) -> Bool {
   claim result
@@ -137,7 +140,7 @@ pub fn Departure.is_held(self, now: Moment) -> Bool {
       and @departed_at is none
       and now.micros() < @details.time.micros() + 86_400_000_000)
 
-  @is_on_hold() and not @has_gone(now)
+  @is_held_unless_gone() and not @has_gone(now)
 }
 
 // Whether nobody is told that the train will leave at some time.

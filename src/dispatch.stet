@@ -36,19 +36,31 @@ pub fn amended(was: Departure, asked: Amendment, suspended: [Platform], now: Mom
 
   claim if succeeds and suspended.has(result.details.platform) { result.is_stopped(now) }
 
+  // The order matters. The old hold comes first, since whether the train has gone depends on it,
+  // and a suspension holds only a train that hasn't. What the dispatcher asks of the hold comes
+  // last, so that it's judged by where the train ends up, and nothing can undo it.
+  was_suspended = suspended.has(was.details.platform)
+  edited = amended_but_for_hold(was, asked, now)
+  is_suspended = suspended.has(edited.details.platform)
+  carried = Departure { ..edited, hold: hold_carried_over(was, edited, now) }
+  placed = Departure {
+    ..carried,
+    hold: hold_at_platform(carried, was_suspended, is_suspended, now),
+  }
+
+  match asked.held {
+    some(true) => held_by_dispatcher(placed)
+    some(false) if has_hold_to_release(was, placed, now) => released(placed, is_suspended, now)
+    else => placed
+  }
+}
+
+// Makes every change that's asked for, except to the hold.
+fn amended_but_for_hold(was: Departure, asked: Amendment, now: Moment) -> Departure {
   var train = copy was
   train.amend(asked.applied_to(was.details))
   if asked.departed is some(departed) {
     train.departed_at = if departed { was.departed_at else min(now, was.gone_at()) } else { none }
-  }
-
-  train.hold = hold_carried_over(was, train, now)
-  is_suspended = suspended.has(train.details.platform)
-  train.hold = hold_at_platform(train, suspended.has(was.details.platform), is_suspended, now)
-
-  if asked.held == true { hold(edit train) }
-  if asked.held == false and train.is_on_hold() and (was.is_held(now) or train.is_held(now)) {
-    release(edit train, is_suspended, now)
   }
 
   train
@@ -56,16 +68,22 @@ pub fn amended(was: Departure, asked: Amendment, suspended: [Platform], now: Mom
 
 // What becomes of the hold that a train had, given how the rest of it now stands.
 fn hold_carried_over(was: Departure, train: Departure, now: Moment) -> Hold? {
-  (holder, cancelled_at): (Holder, Moment?) = match try was.hold {
+  match try was.hold {
     // This one is over, so a cancellation doesn't bring the train back, nor a new time renew it.
-    :on(_) if was.day_is_up(now) => return if train.day_is_up(now) { was.hold } else { none }
-    :on(holder) => (holder, none)
-    :ended(_, _) if train.is_still_to_run() and not train.is_overdue(now) => return none
-    :ended(holder, cancelled_at) => (holder, cancelled_at)
-  }
+    :on(_) if was.day_is_up(now) => if train.day_is_up(now) { was.hold } else { none }
+    :on(_) if train.is_still_to_run() => was.hold
+    :on(holder) => ended_hold(holder, train, now)
 
-  if train.is_still_to_run() { return :on(holder) }
-  :ended(holder, if train.details.cancelled { cancelled_at else now } else { none })
+    // If what ended a hold is undone, it's renewed only if the train would otherwise drop off.
+    :ended(holder, _) if train.is_still_to_run() and train.is_overdue(now) => :on(holder)
+    :ended(_, _) if train.is_still_to_run() => none
+    :ended(holder, cancelled_at) => ended_hold(holder, train, cancelled_at else now)
+  }
+}
+
+// The hold of a train that's cancelled or has departed.
+fn ended_hold(holder: Holder, train: Departure, cancelled_at: Moment) -> Hold {
+  :ended(holder, if train.details.cancelled { cancelled_at } else { none })
 }
 
 // A train's hold once its platform is suspended or resumes, or it's moved from one to another. One
@@ -86,7 +104,7 @@ pub fn hold_at_platform(
   }
 }
 
-fn hold(edit train: Departure) {
+fn held_by_dispatcher(take train: Departure) -> Departure {
   if not train.is_still_to_run() {
     fail error.conflict(
       "A train that's cancelled or has departed can't be held.",
@@ -94,10 +112,17 @@ fn hold(edit train: Departure) {
     )
   }
 
-  train.hold = :on(:dispatcher)
+  Departure { ..train, hold: :on(:dispatcher) }
 }
 
-fn release(edit train: Departure, is_suspended: Bool, now: Moment) {
+// A held train that's given a time over a day ago counts as gone, and so as no longer held. Its
+// release is still checked, so that the dispatcher learns that it's overdue.
+fn has_hold_to_release(was: Departure, train: Departure, now: Moment) -> Bool {
+  is_backdated = was.is_held(now) and train.is_still_to_run() and train.day_is_up(now)
+  train.is_held(now) or is_backdated
+}
+
+fn released(take train: Departure, is_suspended: Bool, now: Moment) -> Departure {
   if is_suspended {
     fail error.conflict("The train's platform is suspended.", code: "platform_suspended")
   }
@@ -109,5 +134,5 @@ fn release(edit train: Departure, is_suspended: Bool, now: Moment) {
     )
   }
 
-  train.hold = none
+  Departure { ..train, hold: none }
 }

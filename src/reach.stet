@@ -9,7 +9,7 @@ pub fn runs_here(setup: Setup, train: Departure, now: Moment) -> Bool {
       and not train.is_stopped(now))
 
   setup.serves(train.details.platform)
-    and not (train.details.cancelled or train.is_on_hold() or train.has_gone(now))
+    and not (train.details.cancelled or train.is_held_unless_gone() or train.has_gone(now))
 }
 
 // Whether it's one of the running trains within the display's three hours.

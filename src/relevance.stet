@@ -88,10 +88,10 @@ pub fn pick_trains(setup: Setup, trains: [Departure], now: Moment) -> List<Liste
   }
 
   timed = trains
-    .filter(train => may_matter(setup, train, now) and not train.is_on_hold())
+    .filter(train => may_matter(setup, train, now) and not train.is_held_unless_gone())
     .sorted_by(train => train.expected())
   held = trains
-    .filter(train => may_matter(setup, train, now) and train.is_on_hold())
+    .filter(train => may_matter(setup, train, now) and train.is_held_unless_gone())
     .sorted_by(train => train.details.time)
   last = reach.last_train(setup, trains, now)
   first = pick_among(setup, timed, last, now)

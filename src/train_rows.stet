@@ -148,7 +148,7 @@ pub fn lay_out(
   }
 
   claim shows_news(result, train, language)
-  claim if train.is_on_hold() { shows_as_held(result, train, language, names_platform) }
+  claim if train.is_held_unless_gone() { shows_as_held(result, train, language, names_platform) }
   claim any length: Length {
     shows(result, remarks_on(train, language, length, names_platform))
   }
@@ -271,7 +271,7 @@ fn service_name(train: Departure, language: Language, length: Length?) -> Row {
 // A platform change is worded to read correctly on the old platform and on the new one.
 fn remarks_on(train: Departure, language: Language, length: Length, names_platform: Bool) -> Row {
   claim gives_the_news(result, train, language)
-  claim if train.is_on_hold() { are_for_held(result, train, language, names_platform) }
+  claim if train.is_held_unless_gone() { are_for_held(result, train, language, names_platform) }
 
   if train.details.cancelled { return cancellation(language).char_list() }
 
@@ -297,9 +297,9 @@ fn platform_remark(
 }
 
 fn delay_remark(train: Departure, language: Language, length: Length) -> Text {
-  claim if train.is_on_hold() { says_time_unknown(chars(result), language) }
+  claim if train.is_held_unless_gone() { says_time_unknown(chars(result), language) }
 
-  if train.is_on_hold() { return time_unknown(language, length) }
+  if train.is_held_unless_gone() { return time_unknown(language, length) }
   minutes = train.details.delay_minutes
   if minutes > 0 { lateness(language, length, minutes) } else { "" }
 }
