@@ -6,7 +6,7 @@ limits src/main.stet
   may read $BACKUP_SENT
   // `including` lets an operator link a subfolder to another disk, which they name in MORE_DATA.
   may edit ($DATA or data) including $MORE_DATA
-  // A route that skipped the proofs could break the rules in src/state.stet unnoticed.
+  // A route that skipped the proofs could break the rules in src/state/rules.stet unnoticed.
   nobody may use saved_state.Tx.skip_proof
   // It merges records at any depth, so a text could end up with wordings from several requests.
   nobody may use http.Patch.applied_to
