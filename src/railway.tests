@@ -1,5 +1,6 @@
-// Runs generated days on the real server and on a plain model of NOTES.md. The proofs stop at the
-// State, so this is what checks the handlers, the JSON and the order of the pages together.
+// Runs generated days on the real server and on a plain model of README.md and NOTES.md. The proofs
+// stop at the State, so this is what checks the handlers, the JSON and the order of the pages
+// together.
 import json
 import time
 import server/scenarios { TestClient, power_loss, set_disk_fault, start, wait }
