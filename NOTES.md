@@ -42,8 +42,8 @@ These are the ones that neither SPEC.md nor README.md gives.
   has one row. It lists up to as many of the first held trains on its own platforms, and up to as many
   cancelled trains that come before the last running one. Overdue cancelled trains are all listed,
   in their usual order, but count towards that last limit.
-- Last trains that leave together all stay. A later train drops an earlier one even if it's out of
-  reach itself, so just the very last is worth the run.
+- Last trains that leave together all stay. A train that's out of reach is dropped even if the later
+  one is out of reach too, so just the very last is worth the run.
 - A dropped train comes back if it's delayed enough or becomes the last.
 - A last train's page expires once it's out of reach and a later one has come within the three hours.
   A moved train's page doesn't expire early for being out of reach.
